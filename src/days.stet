@@ -1,0 +1,94 @@
+// Counting days abroad, and finding the day on which a rolling limit is broken.
+import time
+
+pub type Day = time.DayNumber
+
+// No count can be longer than the calendar, which has the years 0 to 9999.
+pub const calendar_days = 3_652_425
+
+pub type DayCount = Int where 0 <= it <= calendar_days
+
+// A run of days, which includes both of its ends.
+pub data Span { first: Day, last: Day } where first <= last
+
+// At most `days` days in any run of `window` days.
+pub data Limit { days: DayCount, window: DayCount } where 1 <= window and days <= window
+
+pub fn date_of(day: Day) -> time.Date { time.Date.from_day_number(day) }
+
+pub fn Span.has(self, day: Int) -> Bool { @first <= day <= @last }
+
+pub spec fn was_there(spans: [Span], day: Int) -> Bool {
+  any span in spans { span.first <= day and day <= span.last }
+}
+
+// The number of dates from `first` to `last` that are in any of the spans. It asks once about each
+// date, so none can count twice.
+pub spec fn dates_there(spans: [Span], first: Int, last: Int) -> Int {
+  decreases max(last - first + 1, 0)
+
+  if last < first { return 0 }
+  dates_there(spans, first, last - 1) + Int(was_there(spans, last))
+}
+
+pub spec fn is_within(limit: Limit, spans: [Span], day: Int) -> Bool {
+  dates_there(spans, day - limit.window + 1, day) <= limit.days
+}
+
+fn is_there(spans: [Span], day: Int) -> Bool {
+  claim result == was_there(spans, day)
+
+  spans.any(span => span.has(day))
+}
+
+// The spans may overlap, and be in any order.
+pub fn count_dates(spans: [Span], first: Int, last: Day) -> Int {
+  claim result == dates_there(spans, first, last)
+
+  var count = 0
+  if last < first { return count }
+  for day in first..last + 1 {
+    invariant count == dates_there(spans, first, day - 1)
+
+    if is_there(spans, day) { count += 1 }
+  }
+
+  count
+}
+
+// The first day of the window that ends on `day`. It may be before the calendar begins.
+pub fn Limit.window_start(self, day: Day) -> Int { day - @window + 1 }
+
+// Returns the first day of `stay` on which the days in `spans` are over the limit.
+pub fn Limit.first_day_over(self, spans: [Span], stay: Span) -> Day? {
+  claim match result {
+    none => every day in stay.first..=stay.last { is_within(self, spans, day) }
+    some(over) => stay.first <= over <= stay.last
+      and not is_within(self, spans, over)
+      and every day in stay.first..over { is_within(self, spans, day) }
+  }
+
+  // The window slides a day at a time. At the top of the loop it lacks only its last day.
+  var count =
+    count_dates(spans, @window_start(stay.first), stay.first) - Int(is_there(spans, stay.first))
+  for day in stay.first..stay.last + 1 {
+    invariant count == dates_there(spans, day - @window + 1, day - 1)
+    invariant every before in stay.first..day { is_within(self, spans, before) }
+
+    if is_there(spans, day) { count += 1 }
+    if count > @days { return day }
+    proof without_first_date(spans, day - @window + 1, day)
+    if is_there(spans, @window_start(day)) { count -= 1 }
+  }
+
+  none
+}
+
+proof fn without_first_date(spans: [Span], first: Int, last: Int) {
+  require first <= last
+  decreases last - first
+  claim dates_there(spans, first, last)
+    == Int(was_there(spans, first)) + dates_there(spans, first + 1, last)
+
+  if first < last { without_first_date(spans, first, last - 1) }
+}
