@@ -1,0 +1,75 @@
+// Whether a passport's dates are good enough for a visit.
+import ./days { Day, Span, date_of }
+
+// `valid` runs from the day of issue to the day of expiry.
+pub data Passport { number: Text, nationality: Text, valid: Span }
+
+// These are as long as the calendar.
+pub type Months = Int where 0 <= it <= 120_000
+pub type Years = Int where 0 <= it <= 10_000
+
+// What a destination asks of a passport, beyond being valid for the whole visit.
+pub data Demands {
+  months_after_entry: Months = 0,
+  months_after_exit: Months = 0,
+  max_years: Years? = none,  // On the day of entry, the passport has to be younger than this.
+}
+
+pub type Fault =
+  | not_issued
+  | expires
+  | short_after_entry(Months)
+  | short_after_exit(Months)
+  | too_old(Years)
+
+// Returns none if that's past the end of the calendar, and so later than any day.
+pub fn months_after(day: Day, months: Months) -> Day? {
+  (try date_of(day).plus_months(months)).day_number()
+}
+
+pub spec fn is_good_for(passport: Passport, visit: Span, demands: Demands) -> Bool {
+  passport.valid.first <= visit.first
+    and visit.last <= passport.valid.last
+    and (months_after(visit.first, demands.months_after_entry) is some(a)
+      and a <= passport.valid.last)
+    and (months_after(visit.last, demands.months_after_exit) is some(b)
+      and b <= passport.valid.last)
+    and if demands.max_years is some(years)
+        and months_after(passport.valid.first, years * 12) is some(end) {
+          visit.first < end
+        }
+}
+
+fn Passport.lasts(self, months: Months, after: Day) -> Bool {
+  months_after(after, months) is some(needed) and needed <= @valid.last
+}
+
+fn Passport.has_reached(self, age: Years, day: Day) -> Bool {
+  months_after(@valid.first, age * 12) is some(anniversary) and anniversary <= day
+}
+
+// `visit` runs from entering the area to leaving it.
+pub fn Passport.fault(self, visit: Span, demands: Demands) -> Fault? {
+  claim (result is none) == is_good_for(self, visit, demands)
+
+  // Whatever the rule asks, nobody is abroad for a day without a valid passport.
+  claim if result is none {
+    every day in visit.first..=visit.last { @valid.has(day) }
+  }
+
+  if visit.first < @valid.first { return :not_issued }
+  if visit.last > @valid.last { return :expires }
+  if not @lasts(demands.months_after_entry, after: visit.first) {
+    return :short_after_entry(demands.months_after_entry)
+  }
+
+  if not @lasts(demands.months_after_exit, after: visit.last) {
+    return :short_after_exit(demands.months_after_exit)
+  }
+
+  if demands.max_years is some(years) and @has_reached(years, visit.first) {
+    return :too_old(years)
+  }
+
+  none
+}
