@@ -1,8 +1,31 @@
 import time
 import ./days { Day, Span }
+import ./passports { Passport }
+import ./stays { Source, Stay }
 
 pub fn day(date: Str) -> Day {
   (time.Date.parse(date) else panic("not a date")).day_number()
 }
 
 pub fn dates(first: Str, last: Str) -> Span { Span { first: day(first), last: day(last) } }
+
+pub fn passport_of(nationality: Str) -> Passport {
+  Passport { number: "{nationality}1", nationality, valid: Span { first: 0, last: 9999 } }
+}
+
+// A planned stay on a British passport. FR and DE are in Schengen.
+pub fn stay_in(country: Str, first: Day, last: Day) -> Stay {
+  Stay {
+    kind: :planned,
+    country,
+    area: if country is "FR" | "DE" { "Schengen" } else { country },
+    days: Span { first, last },
+    passport: passport_of("GB"),
+    trip: none,
+    source: Source { file: "test", line: 1 },
+  }
+}
+
+pub fn earlier_in(country: Str, first: Day, last: Day, visa: Size? = none) -> Stay {
+  Stay { ..stay_in(country, first, last), kind: :earlier(visa) }
+}

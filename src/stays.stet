@@ -1,0 +1,90 @@
+// A player's stays, and the visits that they make up. A stay is in one country. A visit runs from
+// entering an area to leaving it, so it may have stays in several of the area's countries.
+import ./days { Span }
+import ./passports { Passport }
+
+// An earlier stay is counted but not checked. `visa` is a position in the player's visas.
+pub type Kind = planned | earlier(visa: Size?)
+
+// Where a stay was written down.
+pub data Source { file: Text, line: Int }
+
+pub data Stay {
+  kind: Kind,
+  country: Text,
+  area: Text,  // A country that's in no shared area is an area by itself.
+  days: Span,
+  passport: Passport,
+  trip: Text?,
+  source: Source,
+}
+
+// Whether going from one stay to the next is a move inside an area, with no border to cross.
+pub fn is_same_visit(before: Stay, after: Stay) -> Bool {
+  before.area == after.area and before.days.last == after.days.first
+}
+
+// Returns the position of the stay that began this one's visit.
+pub fn entry_of(stays: [Stay], at: Size) -> Size {
+  require at < stays.size
+  claim result <= at
+  claim every i in result..at { is_same_visit(stays[i], stays[i + 1]) }
+  claim result == 0 or not is_same_visit(stays[result - 1], stays[result])
+
+  var entry = at
+  while entry > 0 and is_same_visit(stays[entry - 1], stays[entry]) { entry -= 1 }
+  entry
+}
+
+// Returns the position of the stay that ends this one's visit.
+pub fn exit_of(stays: [Stay], at: Size) -> Size {
+  require at < stays.size
+  claim at <= result < stays.size
+  claim every i in at..result { is_same_visit(stays[i], stays[i + 1]) }
+  claim result == stays.size - 1 or not is_same_visit(stays[result], stays[result + 1])
+
+  var exit = at
+  while exit + 1 < stays.size and is_same_visit(stays[exit], stays[exit + 1]) { exit += 1 }
+  exit
+}
+
+// Returns the days of the whole visit that this stay is part of.
+pub fn visit_days(stays: [Stay], at: Size) -> Span {
+  require at < stays.size
+  claim result.first == stays[entry_of(stays, at)].days.first
+  claim result.last == stays[exit_of(stays, at)].days.last
+
+  Span { first: stays[entry_of(stays, at)].days.first, last: stays[exit_of(stays, at)].days.last }
+}
+
+// Stays of the same dates keep their order, which is all that says which came first.
+pub fn sort_by_date(edit stays: List<Stay>) {
+  stays.sort_by(stay => (stay.days.first, stay.days.last))
+}
+
+pub type Clash =
+  | overlap
+  | unclear_night     // The player may have stayed in the area, or may have spent an entry.
+  | earlier_too_late  // It would be part of the journey, but never checked.
+
+// Says why one stay can't be followed by the next in order of date.
+pub fn clash(before: Stay, after: Stay) -> Clash? {
+  if after.days.first < before.days.last and not may_cross_date_line(before, after) {
+    return :overlap
+  }
+
+  if before.area == after.area and after.days.first == before.days.last + 1 {
+    return :unclear_night
+  }
+
+  if before.kind is :planned and after.kind is :earlier(_) { return :earlier_too_late }
+
+  none
+}
+
+// A flight east across the date line can land on the day before it took off.
+fn may_cross_date_line(before: Stay, after: Stay) -> Bool {
+  before.area != after.area
+    and after.days.first == before.days.last - 1
+    and after.days.last >= before.days.last
+}
