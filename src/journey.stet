@@ -1,0 +1,157 @@
+// Follows one player's journey as far as its first problem.
+import ./days { Day, DayCount, Limit, Span, is_within }
+import ./entry_rules { Rule, Rules, Scope, scope_of }
+import ./passports
+import ./stays { Stay, entry_of, visit_days }
+import ./visas { Spending, Visa, cover_fault, is_covered, is_spent_fairly, spend_entries }
+
+// The stays are in order of date, and no two of them clash.
+pub data Journey { stays: List<Stay>, visas: List<Visa> }
+
+pub type Cause =
+  | no_rule(Scope)
+  | passport(passports.Fault)
+  | visa(visas.Fault)
+  | long_visit(DayCount)
+  | over_limit(Limit)
+
+// `stay` is a position in the journey.
+pub data Problem { stay: Size, day: Day, cause: Cause }
+
+pub data Outcome { spent: Spending, problem: Problem? }
+
+// The days of every stay in an area, whichever passport it was on.
+pub fn Journey.spans_in(self, area: Str) -> List<Span> {
+  claim every stay in @stays {
+    if stay.area == area { result.has(stay.days) }
+  }
+
+  claim every span in result {
+    any stay in @stays { stay.area == area and stay.days == span }
+  }
+
+  @stays.filter(stay => stay.area == area).map(stay => stay.days)
+}
+
+// Whether the rules let the player be there on this day of this stay.
+spec fn is_allowed(journey: Journey, rules: Rules, spent: [Size?], at: Size, day: Int) -> Bool {
+  if at >= journey.stays.size { return false }
+  entry = entry_of(journey.stays, at)
+  passport = journey.stays[entry].passport
+  area = journey.stays[entry].area
+  visit = visit_days(journey.stays, at)
+  rule = rules.get(Scope { nationality: passport.nationality, area }) else return false
+  passports.is_good_for(passport, visit, rule.passport)
+    and (not rule.needs_visa or is_covered(journey.stays, journey.visas, spent, entry, day))
+    and (if rule.days_per_visit is some(most) { day - visit.first + 1 <= most })
+    and every limit in rule.limits { is_within(limit, journey.spans_in(area), day) }
+}
+
+spec fn is_clear(journey: Journey, rules: Rules, spent: [Size?], at: Size) -> Bool {
+  if at >= journey.stays.size { return false }
+  stay = journey.stays[at]
+  stay.kind is :earlier(_)
+    or every day in stay.days.first..=stay.days.last { is_allowed(journey, rules, spent, at, day) }
+}
+
+// Whether the player is refused on the problem's day, and on no day of that stay before it.
+spec fn is_first_in_stay(journey: Journey, rules: Rules, spent: [Size?], problem: Problem) -> Bool {
+  if problem.stay >= journey.stays.size { return false }
+  span = journey.stays[problem.stay].days
+  span.first <= problem.day <= span.last
+    and not is_allowed(journey, rules, spent, problem.stay, problem.day)
+    and every day in span.first..problem.day {
+      is_allowed(journey, rules, spent, problem.stay, day)
+    }
+}
+
+pub fn Journey.check(self, rules: Rules) -> Outcome {
+  claim result.spent.size == @stays.size
+  claim every at in 0..@stays.size { is_spent_fairly(@stays, at, result.spent[at]) }
+  claim match result.problem {
+    none => every at in 0..@stays.size { is_clear(self, rules, result.spent, at) }
+    some(problem) => is_first_in_stay(self, rules, result.spent, problem)
+      and @stays[problem.stay].kind is :planned
+      and every at in 0..problem.stay { is_clear(self, rules, result.spent, at) }
+  }
+
+  spent = spend_entries(@stays, @visas, rules)
+  for at, stay in @stays {
+    invariant every done in 0..at { is_clear(self, rules, spent, done) }
+
+    if stay.kind is :planned and @problem_in(rules, spent, at) is some(problem) {
+      return Outcome { spent, problem }
+    }
+  }
+
+  Outcome { spent, problem: none }
+}
+
+// On a day with several problems, this gives the first that it looks for.
+fn Journey.problem_in(self, rules: Rules, spent: [Size?], at: Size) -> Problem? {
+  require at < @stays.size and spent.size == @stays.size
+  claim match result {
+    none => every day in @stays[at].days.first..=@stays[at].days.last {
+      is_allowed(self, rules, spent, at, day)
+    }
+    some(problem) => problem.stay == at and is_first_in_stay(self, rules, spent, problem)
+  }
+
+  span = @stays[at].days
+  entry = @stays[entry_of(@stays, at)]
+  visit = visit_days(@stays, at)
+  scope = scope_of(entry)
+  rule = rules.get(scope) else return Problem { stay: at, day: span.first, cause: :no_rule(scope) }
+  if entry.passport.fault(visit, rule.passport) is some(fault) {
+    return Problem { stay: at, day: span.first, cause: :passport(fault) }
+  }
+
+  var first: Problem? = none
+  if rule.needs_visa and cover_fault(@stays, @visas, spent, at) is some((day, fault)) {
+    first = Problem { stay: at, day, cause: :visa(fault) }
+  }
+
+  if rule.days_per_visit is some(most) and visit.first + most <= span.last {
+    day = max(span.first, visit.first + most)
+    first = earlier_of(first, Problem { stay: at, day, cause: :long_visit(most) })
+  }
+
+  if first_broken_limit(rule, @spans_in(entry.area), span) is some((day, limit)) {
+    first = earlier_of(first, Problem { stay: at, day, cause: :over_limit(limit) })
+  }
+
+  first
+}
+
+fn earlier_of(take found: Problem?, take other: Problem) -> Problem {
+  if found is some(problem) and problem.day <= other.day { problem } else { other }
+}
+
+fn first_broken_limit(rule: Rule, spans: [Span], stay: Span) -> (Day, Limit)? {
+  claim is_first_break(rule.limits, spans, stay, result)
+
+  var first: (Day, Limit)? = none
+  for at, limit in rule.limits {
+    invariant is_first_break(rule.limits[..at], spans, stay, first)
+
+    day = limit.first_day_over(spans, stay) else continue
+    if first is some((sooner, _)) and sooner <= day { continue }
+    first = (day, limit)
+  }
+
+  first
+}
+
+spec fn is_first_break(limits: [Limit], spans: [Span], stay: Span, found: (Day, Limit)?) -> Bool {
+  match found {
+    none => every limit in limits {
+      every day in stay.first..=stay.last { is_within(limit, spans, day) }
+    }
+    some((over, broken)) => stay.first <= over <= stay.last
+      and limits.has(broken)
+      and not is_within(broken, spans, over)
+      and every limit in limits {
+        every day in stay.first..over { is_within(limit, spans, day) }
+      }
+  }
+}
