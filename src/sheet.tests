@@ -1,0 +1,44 @@
+const layout = Layout { file: "f.csv", required: ["from", "to"], optional: ["count"] }
+
+fn read_all(text: Str) -> Text {
+  {
+    layout.rows(text)
+      .map(row => {
+        span = row.span("from", "to")
+        "{row.source.line}: {span.last - span.first + 1} days, count {row.number("count", 9) else -1}"
+      })
+      .join("; ")
+  } catch e {
+    "line {e.source.line}: {e.message}"
+  }
+}
+
+test "a file is read as a spreadsheet saves it" {
+  text = "\u{feff}To, From ,Note,\r\n,,,\r\n2027-01-03, 2027-01-01 ,\"a,\nb\",\r\n"
+  expect read_all(text.replace(",", each(",", ";", "\t"))) == "3: 3 days, count -1"
+  expect read_all("from,to,count\n2027-01-01,2027-01-01,9") == "2: 1 days, count 9"
+  expect read_all("from,to\n") == ""
+}
+
+test "a wrong header is refused" {
+  expect read_all("") == `line 1: the column "from" is missing`
+  expect read_all("from\n") == `line 1: the column "to" is missing`
+  expect read_all("from,to,cuont\n")
+    == `line 1: unknown column "cuont"; the columns are from, to, count and note`
+  expect read_all("from,to,\n,,x") == `line 2: "x" is in a column with no name`
+  expect read_all("from,to,To\n").starts_with("line 1: ")
+}
+
+test "a wrong cell is refused" {
+  header = "from,to,count\n"
+  expect read_all(header + "2027-01-01,,") == `line 2: "to" is blank`
+  expect read_all(header + "2027-01-02,2027-01-01,") == `line 2: "to" is before "from"`
+  expect read_all(header + "2027-02-29,2027-03-01,")
+    == `line 2: "from" must be a date such as 2027-03-31, not "2027-02-29"`
+  count = each("10", "-1", "1.5", "99999999999999999999")
+  expect read_all(header + "2027-01-01,2027-01-01,{count}")
+    == "line 2: \"count\" must be a whole number from 0 to 9, not \"{count}\""
+  expect read_all(header + "2027-01-01,2027-01-01").starts_with("line 2: ")
+}
+
+expect items(" Ann ;Bo Lee;") == ["Ann", "Bo Lee"]
