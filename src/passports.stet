@@ -5,8 +5,11 @@ import ./days { Day, Span, date_of }
 pub data Passport { number: Text, nationality: Text, valid: Span }
 
 // These are as long as the calendar.
-pub type Months = Int where 0 <= it <= 120_000
-pub type Years = Int where 0 <= it <= 10_000
+pub const max_months = 120_000
+pub const max_years = 10_000
+
+pub type Months = Int where 0 <= it <= max_months
+pub type Years = Int where 0 <= it <= max_years
 
 // What a destination asks of a passport, beyond being valid for the whole visit.
 pub data Demands {

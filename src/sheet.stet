@@ -108,7 +108,19 @@ pub fn Row.number(self, column: Str, most: Int) -> Int? {
   fail @bad_cell(column, "a whole number from 0 to {most}")
 }
 
+// Reads a cell that has to list at least one item.
+pub fn Row.list(self, column: Str) -> List<Str> {
+  from self
+
+  list = items(@text(column))
+  if list.is_empty() { fail @mistake("\"{column}\" is blank") }
+  list
+}
+
 // Splits a cell such as "Ann; Bo" into its items.
 pub fn items(list: Str) -> List<Str> {
   list.split(';').map(item => unicode.trim(item)).filter(item => not item.is_empty())
 }
+
+// Two names are the same if they differ only in case or spacing.
+pub fn key_of(name: Str) -> Text { unicode.name_key(unicode.words(name).join(" ")) }

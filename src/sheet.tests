@@ -42,3 +42,4 @@ test "a wrong cell is refused" {
 }
 
 expect items(" Ann ;Bo Lee;") == ["Ann", "Bo Lee"]
+expect key_of("ZOË  Lee") == key_of("Zoë Lee") and key_of("Zoe Lee") != key_of("Zoë Lee")
