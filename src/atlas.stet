@@ -44,9 +44,8 @@ pub fn Atlas.nationality(edit self, name: Str) -> Text {
 
 // Reads the area that a rule or a visa is for. Stays are checked by area, so one that was for a
 // single member of an area would never be used.
-pub fn Atlas.destination(self, row: Row) -> Text {
-  name = row.text("destination")
-  place = @find(name) else return name
+pub fn Atlas.destination(edit self, row: Row) -> Text {
+  place = @find_or_add(row.text("destination"))
   if place.country != place.area {
     fail row.mistake("{place.country} is in {place.area}, so the destination must be {place.area}")
   }
@@ -72,8 +71,7 @@ fn Atlas.add_country(edit self, row: Row) {
 }
 
 fn Atlas.add_rule(edit self, row: Row) {
-  destination = @destination(row)
-  area = @find_or_add(destination).area
+  area = @destination(row)
   rule = read_rule(row)
   for name in row.list("nationality") {
     scope = Scope { nationality: @nationality(name), area }

@@ -1,0 +1,69 @@
+const passport_rows = """
+  player,passport,nationality,issued,expires
+  Ann Lee,A1,UK,2020-01-01,2030-01-01
+  Bo,B1,UK,2020-01-01,2030-01-01
+  Cy,C1,uk,2020-01-01,2030-01-01
+  BO,B2,Brazil,2020-01-01,2030-01-01
+
+  """
+
+fn roster_with(more_passports: Str, visa_rows: Str) -> Roster {
+  var atlas = Atlas.read("country,area\nFrance,Schengen", "nationality,destination,visa")
+  visa_header = "visa,passport,destination,from,until,entries\n"
+  Roster.read(passport_rows + more_passports, visa_header + visa_rows, edit atlas)
+}
+
+fn mistake_in(more_passports: Str, visa_rows: Str) -> Text {
+  _ = roster_with(more_passports, visa_rows) catch e { return e.message }
+  "no mistake"
+}
+
+// Gives the numbers of the passports that a row's players travel on.
+fn passports_for(cells: Str) -> Text {
+  {
+    rows =
+      Layout { file: "f", required: ["players", "passports"] }.rows("players,passports\n{cells}")
+    roster_with("", "").travelers_in(rows[0]).map(((_, passport)) => passport.number).join(" ")
+  } catch e {
+    e.message
+  }
+}
+
+test "a player has each passport and visa that's theirs" {
+  members = roster_with(
+    "",
+    "V,b2,schengen,2027-01-01,2027-02-01,2\nW,B1,US,2027-01-01,2027-02-01,Multiple",
+  ).members
+  expect members.map(member => member.name) == ["Ann Lee", "Bo", "Cy"]
+  expect members[2].passports[0].nationality == "UK"
+  expect members[1].visas.map(visa => "{visa.passport} {visa.area}") == ["B2 Schengen", "B1 US"]
+  expect members[1].visas.map(visa => visa.entries) == [2, none]
+}
+
+test "a document that's unclear is refused" {
+  dates = "2020-01-01,2030-01-01"
+  expect mistake_in("Di,a1,UK,{dates}", "") == "there's already a passport a1"
+  expect mistake_in("Everyone,D1,UK,{dates}", "").starts_with(`"player" must be`)
+  expect mistake_in("Di,D1,UK; Brazil,{dates}", "").starts_with(`"nationality" must be`)
+  expect mistake_in("", "V,Z9,US,{dates},1") == "there's no passport Z9 in passports.csv"
+  expect mistake_in("", "V,B1,US,{dates},1\nv,B2,US,{dates},1") == "Bo already has a visa v"
+  expect mistake_in("", "V,B1,France,{dates},1").starts_with("France is in Schengen")
+  expect mistake_in("", "None,B1,US,{dates},1").starts_with(`"visa" must be`)
+  expect mistake_in("", "V,B1,US,{dates},") == `"entries" is blank`
+  expect mistake_in("", "V,B1,US,{dates},{each("-1", "two")}").starts_with(`"entries" must be`)
+}
+
+test "a row is for some players, for everyone, or for everyone else" {
+  expect passports_for("cy; ann  lee; Cy,") == "A1 C1"
+  expect passports_for("Everyone,B2") == "A1 B2 C1"
+  expect passports_for("everyone except Bo; Ann Lee,") == "C1"
+  expect passports_for("everyone except Bob,") == "there's no player Bob in passports.csv"
+  expect passports_for(each("everyone but Bo,", "everyone except,"))
+    .starts_with(`"players" must be`)
+}
+
+test "the choice of a passport is never guessed" {
+  expect passports_for("Bo,") == `Bo has several passports, so name one under "passports"`
+  expect passports_for("Bo,B1; B2") == "Bo can only enter on one passport"
+  expect passports_for("Cy,B1") == "passport B1 is Bo's, who isn't in this row"
+}
