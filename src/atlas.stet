@@ -20,6 +20,7 @@ pub data Place { country: Text, area: Text }
 
 pub type Atlas {
   places: Map<Text, Place> = Map(),
+  listed: Set<Text> = Set(),  // The keys of the places that countries.csv or rules.csv names.
   nationalities: Map<Text, Text> = Map(),
   pub readonly rules: Rules = Map(),
 }
@@ -28,10 +29,14 @@ pub fn Atlas.read(countries: Str, rules: Str) -> Atlas {
   var atlas = Atlas {}
   for row in countries_file.rows(countries) { atlas.add_country(row) }
   for row in rules_file.rows(rules) { atlas.add_rule(row) }
+  atlas.listed = Set.of(atlas.places.keys())
   atlas
 }
 
-pub fn Atlas.find(self, name: Str) -> Place? { try @places.get(key_of(name)) }
+pub fn Atlas.find_listed(self, name: Str) -> Place? {
+  key = key_of(name)
+  if @listed.has(key) { @places[key] } else { none }
+}
 
 // A name that's new becomes a country in no shared area.
 pub fn Atlas.find_or_add(edit self, name: Str) -> Place {

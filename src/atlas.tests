@@ -11,11 +11,11 @@ fn mistake_in(country_rows: Str, rule_rows: Str) -> Text {
 
 test "a place is found however it's capitalized" {
   atlas = Atlas.read(countries, header + "UK,Japan,no,")
-  expect atlas.find("spain") == Place { country: "Spain", area: "Schengen" }
-  expect atlas.find("schengen") == Place { country: "Schengen", area: "Schengen" }
-  expect atlas.find("THAILAND") == Place { country: "Thailand", area: "Thailand" }
-  expect atlas.find("japan") == Place { country: "Japan", area: "Japan" }
-  expect atlas.find("Peru") is none
+  expect atlas.find_listed("spain") == Place { country: "Spain", area: "Schengen" }
+  expect atlas.find_listed("schengen") == Place { country: "Schengen", area: "Schengen" }
+  expect atlas.find_listed("THAILAND") == Place { country: "Thailand", area: "Thailand" }
+  expect atlas.find_listed("japan") == Place { country: "Japan", area: "Japan" }
+  expect atlas.find_listed("Peru") is none
 }
 
 test "each column of a rule is read, for each of its nationalities" {

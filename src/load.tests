@@ -1,0 +1,77 @@
+const two_visas = "V1,A1,Schengen,2027-01-01,2027-12-31,1\nV2,A1,Schengen,2027-02-01,2027-12-31,1"
+
+// Each argument has the rows of its file, without the header.
+fn tour_of(itinerary: Str = "", earlier: Str = "", concerts: Str = "", visas: Str = "") -> Tour {
+  read_tour(Files {
+    countries: "country,area\nFrance,Schengen\nSpain,Schengen",
+    rules: "nationality,destination,visa\nUK,Japan,no",
+    passports: "player,passport,nationality,issued,expires\nAnn,A1,UK,2020-01-01,2030-01-01\n"
+      + "Bo,B1,UK,2020-01-01,2030-01-01",
+    visas: "visa,passport,destination,from,until,entries\n{visas}",
+    earlier: "players,country,arrive,depart,visa\n{earlier}",
+    itinerary: "players,country,arrive,depart\n{itinerary}",
+    concerts: "concert,date,country,players\n{concerts}",
+  })
+}
+
+fn mistake_in(itinerary: Str = "", earlier: Str = "", concerts: Str = "", visas: Str = "") -> Text {
+  _ = tour_of(itinerary, earlier, concerts, visas) catch e {
+    return "{e.source.file}:{e.source.line}: {e.message}"
+  }
+
+  "no mistake"
+}
+
+test "each player gets their own stays and concerts, in order of date" {
+  loaded = tour_of(
+    "Ann,Peru,2027-03-09,2027-03-12\neveryone,france,2027-03-05,2027-03-09",
+    earlier: "Bo,Japan,2027-01-01,2027-01-02,",
+    concerts: "Lima,2027-03-10,PERU,Ann\nParis,2027-03-06,France,everyone",
+  )
+  expect loaded.players[0].journey.stays.map(stay => stay.area) == ["Schengen", "Peru"]
+  expect loaded.players[1].journey.stays.map(stay => stay.country) == ["Japan", "France"]
+  expect loaded.players[0].concerts.map(concert => concert.name) == ["Paris", "Lima"]
+  expect loaded.players[1].concerts.map(concert => concert.name) == ["Paris"]
+  expect loaded.concerts == loaded.players[0].concerts
+}
+
+fn kind_of(earlier: Str) -> stays.Kind {
+  tour_of(earlier: earlier, visas: two_visas).players[0].journey.stays[0].kind
+}
+
+test "an earlier stay used the one visa that was valid, or the one that's named" {
+  expect kind_of("Ann,Spain,2026-12-01,2026-12-02,") == :earlier(none)
+  expect kind_of("Ann,Spain,2027-01-01,2027-01-02,") == :earlier(0)
+  expect kind_of("Ann,Spain,2027-01-01,2027-01-02,None") == :earlier(none)
+  expect kind_of("Ann,Spain,2027-02-01,2027-02-02,v2") == :earlier(1)
+  expect mistake_in(earlier: "Ann,Spain,2027-02-01,2027-02-02,", visas: two_visas)
+    == `earlier.csv:2: Ann had several visas for Schengen, so name one under "visa"`
+  expect mistake_in(earlier: "Ann,Spain,2027-01-01,2027-01-02,V2", visas: two_visas)
+    == "earlier.csv:2: passport A1 has no visa V2 for Schengen on 2027-01-01"
+}
+
+test "an earlier stay in a country that isn't listed is refused, even with a visa for it" {
+  visa = each("", "V,A1,Italy,2027-01-01,2027-12-31,1")
+  expect mistake_in(earlier: "Ann,Italy,2027-01-01,2027-01-02,", visas: visa)
+    == "earlier.csv:2: add Italy to countries.csv, with its shared area if it's in one"
+}
+
+test "stays that clash are refused" {
+  france = "everyone,France,2027-03-05,2027-03-09\n"
+  expect mistake_in(france + "Bo,Japan,2027-03-06,2027-03-07")
+    == "itinerary.csv:3: Bo is still in France (itinerary.csv:2) until 2027-03-09"
+  expect mistake_in(france + "Bo,Spain,2027-03-10,2027-03-12")
+    .starts_with("itinerary.csv:3: Bo leaves France (itinerary.csv:2) the day before this;")
+  expect mistake_in(france, earlier: "Bo,Japan,2027-04-01,2027-04-02,")
+    .starts_with("earlier.csv:2: Bo's journey has already reached France (itinerary.csv:2)")
+}
+
+test "a concert has to be on the itinerary of each of its players" {
+  france = "Ann,France,2027-03-05,2027-03-09"
+  expect mistake_in(france, concerts: "Paris,2027-03-06,France,everyone")
+    == "concerts.csv:2: Bo's itinerary has no stay in France on 2027-03-06"
+  expect mistake_in(france, concerts: "Paris,2027-03-10,France,Ann")
+    == "concerts.csv:2: Ann's itinerary has no stay in France on 2027-03-10"
+  expect mistake_in(france, concerts: "Madrid,2027-03-06,Spain,Ann")
+    == "concerts.csv:2: Ann's itinerary has no stay in Spain on 2027-03-06"
+}
