@@ -26,7 +26,7 @@ pub fn Visa.is_for(self, entry: Stay) -> Bool {
 // `cover_fault` can say what's wrong with it.
 pub fn spend_entries(stays: [Stay], visas: [Visa], rules: Rules) -> Spending {
   claim result.size == stays.size
-  claim every at, stay in stays { is_spent_fairly(stays, at, result[at]) }
+  claim every at in 0..stays.size { is_spent_fairly(stays, at, result[at]) }
 
   var spent = Spending()
   for at, stay in stays {

@@ -1,0 +1,6 @@
+country,area
+France,Schengen
+Germany,Schengen
+Italy,Schengen
+Spain,Schengen
+Thailand,

@@ -1,0 +1,146 @@
+// The report that the tour manager reads.
+import printf
+import unicode
+import ./days { date_of }
+import ./explain
+import ./stays { Stay }
+import ./tour { Concert, Player, Stop, Tour, Verdict }
+import ./trips { Contribution, contributions }
+import ./visas { Spending }
+
+pub data Report { text: Text, is_all_clear: Bool }
+
+data Finding { player: read Player, verdict: Verdict }
+
+pub fn write(plan: Tour) -> Report {
+  claim result.is_all_clear
+    == every player in plan.players { player.verdict(plan.rules) is :cleared(_) }
+
+  findings = plan.players.map(player => Finding { player, verdict: player.verdict(plan.rules) })
+  is_all_clear = findings.all(finding => finding.verdict is :cleared(_))
+  Report { text: layout(plan, findings), is_all_clear }
+}
+
+fn layout(plan: Tour, findings: [Finding]) -> Text {
+  var blocks = List<List<Text>>(), cleared = List<Text>()
+  for finding in findings {
+    player = finding.player
+    match finding.verdict {
+      :cleared(spent) => cleared.push(cleared_line(player, spent))
+      :no_itinerary => blocks.push(["{player.name}: NOT CHECKED, with no stay in itinerary.csv"])
+      :stopped(stop) => blocks.push(stop_lines(player, stop))
+    }
+  }
+
+  blocks.push(section("Missing rules", missing_rule_lines(plan)))
+  blocks.push(
+    section("Concerts at risk", plan.concerts.filter_map(concert => risk_line(concert, findings)))
+  )
+  blocks.push(section("Cleared", cleared))
+  blocks.push([summary(findings)])
+  blocks.retain(lines => not lines.is_empty())
+
+  // Names come from the files, and mustn't be able to forge a line or control the terminal.
+  blocks
+    .map(lines => lines.map(line => printf.replace_control_chars(line) + "\n").join(""))
+    .join("\n")
+}
+
+// A section with no lines is left out.
+fn section(title: Str, lines: [Text]) -> List<Text> {
+  if lines.is_empty() { return [] }
+  var all: List<Text> = ["{title}:"]
+  for line in lines { all.push("  {line}") }
+  all
+}
+
+fn stop_lines(player: Player, stop: Stop) -> List<Text> {
+  problem = stop.problem
+  label = if problem.cause is :no_rule(_) { "UNKNOWN" } else { "PROBLEM" }
+  place = place_name(player.journey.stays[problem.stay])
+  trip_rows = contributions(player.journey, stop).map(found => trip_cells(found))
+  concert_rows = stop.at_risk.map(concert => concert_name(concert))
+
+  var details: List<Text> = [explain.sentence(player.journey, problem)]
+  details += section(
+    "Trips that contribute",
+    unicode.format_table(trip_rows, []).lines().map(line => copy line),
+  )
+  details += if concert_rows.is_empty() {
+    ["No concerts are at risk."]
+  } else {
+    section("Concerts at risk", concert_rows)
+  }
+
+  var lines: List<Text> = ["{player.name}: {label} on {date_of(problem.day)} in {place}"]
+  for line in details { lines.push("  {line}") }
+  lines
+}
+
+fn place_name(stay: Stay) -> Text {
+  if stay.country == stay.area { stay.country } else { "{stay.country} ({stay.area})" }
+}
+
+fn trip_cells(found: Contribution) -> List<Text> {
+  stay = found.stay
+  var cells: List<Text> = ["{date_of(stay.days.first)} to {date_of(stay.days.last)}", stay.country]
+  match found.share {
+    :days(count) => cells.push("adds {count.with_noun("day", "days")}")
+    :entry => cells.push("takes an entry")
+    :part_of_visit => {}
+  }
+
+  cells.push("{stay.source.file}:{stay.source.line}")
+  if stay.trip is some(name) { cells.push(name) }
+  cells
+}
+
+fn concert_name(concert: Concert) -> Text {
+  "{date_of(concert.day)}  {concert.name} ({concert.country})"
+}
+
+fn missing_rule_lines(plan: Tour) -> List<Text> {
+  plan.missing_rules()
+    .map((scope, names) => "{scope.nationality} passports in {scope.area}: {names.join("; ")}")
+}
+
+fn risk_line(concert: Concert, findings: [Finding]) -> Text? {
+  var names = List<Text>()
+  for finding in findings {
+    if finding.verdict is :stopped(stop) and stop.at_risk.has(concert) {
+      names.push(finding.player.name)
+    }
+  }
+
+  if names.is_empty() { none } else { "{concert_name(concert)}: {names.join("; ")}" }
+}
+
+// A player with a choice of visas is only cleared if they use the ones that the check did.
+fn cleared_line(player: Player, spent: Spending) -> Text {
+  var uses_of_visas = List<Text>()
+  for at, stay in player.journey.stays {
+    if stay.kind is :planned and spent[at] is some(visa) {
+      uses_of_visas.push("visa {player.journey.visas[visa].name} on {date_of(stay.days.first)}")
+    }
+  }
+
+  if uses_of_visas.is_empty() {
+    player.name
+  } else {
+    "{player.name}, using {uses_of_visas.join(", ")}"
+  }
+}
+
+fn summary(findings: [Finding]) -> Text {
+  var cleared = 0, problems = 0, unknown = 0, unchecked = 0
+  for finding in findings {
+    match finding.verdict {
+      :cleared(_) => cleared += 1
+      :no_itinerary => unchecked += 1
+      :stopped(stop) => if stop.problem.cause is :no_rule(_) { unknown += 1 } else { problems += 1 }
+    }
+  }
+
+  "{findings.size.with_noun("player", "players")}: {cleared} cleared, {problems} with a problem, "
+    + "{unknown} unknown, {unchecked} not checked."
+}
