@@ -35,22 +35,42 @@ pub spec fn is_within(limit: Limit, spans: [Span], day: Int) -> Bool {
   dates_there(spans, day - limit.window + 1, day) <= limit.days
 }
 
-fn is_there(spans: [Span], day: Int) -> Bool {
-  claim result == was_there(spans, day)
+// Says for each date from `first` to `last` whether it's in any of the spans.
+fn mark_dates(spans: [Span], first: Int, last: Day) -> List<Bool> {
+  require first <= last
+  claim result.size == last - first + 1
+  claim every i, mark in result { mark == was_there(spans, first + i) }
 
-  spans.any(span => span.has(day))
+  var marks = List.filled(last - first + 1, false)
+  for at, span in spans {
+    invariant marks.size == last - first + 1
+    invariant every i, mark in marks { mark == was_there(spans[..at], first + i) }
+
+    if span.last < first or last < span.first { continue }
+    start = max(span.first, first)
+    for day in start..min(span.last, last) + 1 {
+      invariant marks.size == last - first + 1
+      invariant every i, mark in marks {
+        mark == (was_there(spans[..at], first + i) or start <= first + i < day)
+      }
+
+      marks[day - first] = true
+    }
+  }
+
+  marks
 }
 
 // The spans may overlap, and be in any order.
 pub fn count_dates(spans: [Span], first: Int, last: Day) -> Int {
+  require first <= last
   claim result == dates_there(spans, first, last)
 
   var count = 0
-  if last < first { return count }
-  for day in first..last + 1 {
-    invariant count == dates_there(spans, first, day - 1)
+  for at, mark in mark_dates(spans, first, last) {
+    invariant count == dates_there(spans, first, first + at - 1)
 
-    if is_there(spans, day) { count += 1 }
+    count += Int(mark)
   }
 
   count
@@ -68,17 +88,24 @@ pub fn Limit.first_day_over(self, spans: [Span], stay: Span) -> Day? {
       and every day in stay.first..over { is_within(self, spans, day) }
   }
 
+  start = @window_start(stay.first)
+  marks = mark_dates(spans, start, stay.last)
+  var count = 0
+  for at in 0..@window - 1 {
+    invariant count == dates_there(spans, start, start + at - 1)
+
+    count += Int(marks[at])
+  }
+
   // The window slides a day at a time. At the top of the loop it lacks only its last day.
-  var count =
-    count_dates(spans, @window_start(stay.first), stay.first) - Int(is_there(spans, stay.first))
   for day in stay.first..stay.last + 1 {
     invariant count == dates_there(spans, day - @window + 1, day - 1)
     invariant every before in stay.first..day { is_within(self, spans, before) }
 
-    if is_there(spans, day) { count += 1 }
+    count += Int(marks[day - start])
     if count > @days { return day }
     proof without_first_date(spans, day - @window + 1, day)
-    if is_there(spans, @window_start(day)) { count -= 1 }
+    count -= Int(marks[@window_start(day) - start])
   }
 
   none

@@ -16,8 +16,8 @@ pub fn sentence(route: Journey, problem: Problem) -> Text {
       + "The limit is {most.with_noun("day", "days")} a visit."
     :over_limit(limit) => {
       count = count_dates(route.spans_in(entry.area), limit.window_start(problem.day), problem.day)
-      "This makes {count.with_noun("day", "days")} in {entry.area} out of the last {limit.window}. "
-        + "The limit is {limit.days}."
+      "This makes {count.with_noun("day", "days")} in {entry.area} out of the last {limit.window.with_commas()}. "
+        + "The limit is {limit.days.with_commas()}."
     }
   }
 }

@@ -30,7 +30,7 @@ pub fn Journey.spans_in(self, area: Str) -> List<Span> {
     any stay in @stays { stay.area == area and stay.days == span }
   }
 
-  @stays.filter(stay => stay.area == area).map(stay => stay.days)
+  @stays.filter_map(stay => if stay.area == area { stay.days } else { none })
 }
 
 // Whether the rules let the player be there on this day of this stay.

@@ -1,0 +1,44 @@
+#!/bin/sh
+# Runs the built program, $PROGRAM, on tours far larger than a real one. It runs in an empty folder.
+set -eu
+
+# Ninety players, each with 960 earlier stays and 960 planned ones, all in one area.
+mkdir tour
+cd tour
+printf 'country,area\nFrance,Schengen\n' > countries.csv
+printf 'nationality,destination,visa,limits\nUK,Schengen,yes,90 in 180; 1000 in 3650\n' > rules.csv
+awk 'BEGIN {
+  print "player,passport,nationality,issued,expires" > "passports.csv"
+  print "visa,passport,destination,from,until,entries" > "visas.csv"
+  for (p = 1; p <= 90; p++) {
+    print "Player " p ",P" p ",UK,0000-01-01,9999-12-31" > "passports.csv"
+    print "V,P" p ",Schengen,0000-01-01,9999-12-31," (p == 90 ? 1919 : 1920) > "visas.csv"
+  }
+  print "players,country,arrive,depart" > "earlier.csv"
+  print "players,country,arrive,depart" > "itinerary.csv"
+  print "concert,date,country,players" > "concerts.csv"
+  for (year = 1987; year < 2067; year++) for (month = 1; month <= 12; month++) for (d = 0; d < 2; d++) {
+    day = sprintf("%d-%02d-%d", year, month, d + 1)
+    file = year < 2027 ? "earlier.csv" : "itinerary.csv"
+    for (p = 1; p <= 90; p++) print "Player " p ",France," day "0," day "3" > file
+    if (year >= 2027) print "Gig," day "1,France,everyone" > "concerts.csv"
+  }
+}'
+
+# Runs the program, which has to exit with 1, and looks for each argument in its report.
+expect_report() {
+  code=0
+  "$PROGRAM" . > ../out || code=$?
+  [ "$code" = 1 ] || { echo "expected exit code 1, but got $code"; exit 1; }
+  for text in "$@"; do
+    grep -qF -- "$text" ../out || { echo "expected '$text' in: $(head ../out)"; exit 1; }
+  done
+}
+
+expect_report 'Player 90: PROBLEM on 2066-12-20' '90 players: 89 cleared, 1 with a problem'
+
+# One stay and one window that are as long as the calendar.
+printf 'nationality,destination,visa,limits\nUK,Schengen,no,3652424 in 3652425\n' > rules.csv
+printf 'players,country,arrive,depart\n' > earlier.csv
+printf 'players,country,arrive,depart\neveryone,France,0000-01-01,9999-12-31\n' > itinerary.csv
+expect_report 'Player 1: PROBLEM on 9999-12-31' 'adds 3,652,425 days' '0 cleared, 90 with a problem'
