@@ -17,7 +17,5 @@ pub type Rules = Map<Scope, Rule>
 
 // `entry` is the stay that begins a visit.
 pub fn scope_of(entry: Stay) -> Scope {
-  claim result.nationality == entry.passport.nationality and result.area == entry.area
-
   Scope { nationality: entry.passport.nationality, area: entry.area }
 }

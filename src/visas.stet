@@ -17,8 +17,6 @@ pub data Visa {
 pub type Spending = List<Size?>
 
 pub fn Visa.is_for(self, entry: Stay) -> Bool {
-  claim result == (@passport == entry.passport.number and @area == entry.area)
-
   @passport == entry.passport.number and @area == entry.area
 }
 
