@@ -15,3 +15,21 @@ SPEC.md is silent on these. Each has the answer that can't clear a player wrongl
 5. A nationality and destination with no supplied rule are marked unknown and never cleared.
 6. The problem that's reported is real and is the journey's first, and every concert of the player's from then on is named as at risk.
 7. A mistake in the files is refused, with its line, and is never guessed at or skipped.
+
+## Other rules
+- A player has one journey, which is all of their rows in itinerary.csv. A player with none is "not checked", which isn't cleared.
+- Passports and visas are valid on both their first and last dates. A passport must last the whole visit, even if the rule asks for no extra months.
+- Months that end on a day which doesn't exist end on that month's last day, so three months after 30 November is the end of February.
+- A passport's problem is dated at the border, even if it would expire later in the visit. A visa that expires, or a limit that's passed, is a problem from the first day that it doesn't allow.
+- A visit that begins in earlier.csv and runs into the itinerary keeps its passport, visa and first day, and is checked from its first planned day.
+- If one day has several problems, the order is: no rule, passport, visa, length of the visit, rolling limit.
+- A missing rule is listed even if it comes after the journey's first problem.
+- Of several visas that would do, a multiple-entry one is used first, and then the one that expires soonest. The report names the ones that a cleared player has to use.
+- A concert on the problem's date is safe if it's in a stay that the player has already finished.
+- Stays are put in order of date, and those with the same dates in the order of their rows.
+- Stays may share only their day of travel. A stay in another area may also begin a day before that, for flights across the date line.
+- Leaving an area one day and arriving in it the next, with no stay between, is refused, since it's unclear whether an entry was spent.
+- An earlier stay is refused if it comes after a planned one, or if neither countries.csv nor rules.csv names its country. A planned stay in such a country is unknown.
+- A concert is refused if one of its players isn't planned to be in its country on its date.
+- Passport numbers must be unique, and so must the names of one player's visas. Unknown columns and a second rule for the same nationality and destination are refused.
+- Only the first mistake in the files is reported, and then there's no report.
