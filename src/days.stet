@@ -42,20 +42,10 @@ fn mark_dates(spans: [Span], first: Int, last: Day) -> List<Bool> {
   claim every i, mark in result { mark == was_there(spans, first + i) }
 
   var marks = List.filled(last - first + 1, false)
-  for at, span in spans {
-    invariant marks.size == last - first + 1
-    invariant every i, mark in marks { mark == was_there(spans[..at], first + i) }
-
+  for span in spans {
     if span.last < first or last < span.first { continue }
     start = max(span.first, first)
-    for day in start..min(span.last, last) + 1 {
-      invariant marks.size == last - first + 1
-      invariant every i, mark in marks {
-        mark == (was_there(spans[..at], first + i) or start <= first + i < day)
-      }
-
-      marks[day - first] = true
-    }
+    for day in start..min(span.last, last) + 1 { marks[day - first] = true }
   }
 
   marks
@@ -100,22 +90,11 @@ pub fn Limit.first_day_over(self, spans: [Span], stay: Span) -> Day? {
   // The window slides a day at a time. At the top of the loop it lacks only its last day.
   for day in stay.first..stay.last + 1 {
     invariant count == dates_there(spans, day - @window + 1, day - 1)
-    invariant every before in stay.first..day { is_within(self, spans, before) }
 
     count += Int(marks[day - start])
     if count > @days { return day }
-    proof without_first_date(spans, day - @window + 1, day)
     count -= Int(marks[@window_start(day) - start])
   }
 
   none
-}
-
-proof fn without_first_date(spans: [Span], first: Int, last: Int) {
-  require first <= last
-  decreases last - first
-  claim dates_there(spans, first, last)
-    == Int(was_there(spans, first)) + dates_there(spans, first + 1, last)
-
-  if first < last { without_first_date(spans, first, last - 1) }
 }

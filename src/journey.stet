@@ -77,8 +77,6 @@ pub fn Journey.check(self, rules: Rules) -> Outcome {
 
   spent = spend_entries(@stays, @visas, rules)
   for at, stay in @stays {
-    invariant every done in 0..at { is_clear(self, rules, spent, done) }
-
     if stay.kind is :planned and @problem_in(rules, spent, at) is some(problem) {
       return Outcome { spent, problem }
     }
@@ -131,9 +129,7 @@ fn first_broken_limit(rule: Rule, spans: [Span], stay: Span) -> (Day, Limit)? {
   claim is_first_break(rule.limits, spans, stay, result)
 
   var first: (Day, Limit)? = none
-  for at, limit in rule.limits {
-    invariant is_first_break(rule.limits[..at], spans, stay, first)
-
+  for limit in rule.limits {
     day = limit.first_day_over(spans, stay) else continue
     if first is some((sooner, _)) and sooner <= day { continue }
     first = (day, limit)

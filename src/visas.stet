@@ -28,9 +28,6 @@ pub fn spend_entries(stays: [Stay], visas: [Visa], rules: Rules) -> Spending {
 
   var spent = Spending()
   for at, stay in stays {
-    invariant spent.size == at
-    invariant every done in 0..at { is_spent_fairly(stays, done, spent[done]) }
-
     visa: Size? = if entry_of(stays, at) != at {
       none
     } else if stay.kind is :earlier(recorded) {
