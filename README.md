@@ -47,6 +47,6 @@ Proved, for any journey once it has been read:
 - A problem is on the journey's first day that isn't allowed, given the visas that were chosen. Each of the player's concerts on a later date is at risk.
 - The result that sets exit code 0 is "all clear" exactly when every player is cleared.
 
-Only tested: reading the files, choosing among several visas, the reason that's given for a problem, the trips that contribute, concerts on the problem's own date, the list of missing rules and the report's text. One test compares the report with a slow model that tries every choice of visa, on thousands of made-up tours. Another runs ninety players with 1,920 stays each.
+Only tested: reading the files, deciding whether two stays are one visit, adding months to a date, choosing among several visas, the reason that's given for a problem, the trips that contribute, concerts on the problem's own date, the list of missing rules and the report's text. One test compares the report with a slow model that tries every choice of visa, on thousands of made-up tours. Another runs ninety players with 1,920 stays each.
 
 Indexes and arithmetic that aren't proved are checked as the program runs.
