@@ -2,7 +2,7 @@
 import ./days { Day, DayCount, Limit, Span, is_within }
 import ./entry_rules { Rule, Rules, Scope, scope_of }
 import ./passports
-import ./stays { Stay, entry_of, visit_days }
+import ./stays { Stay, entry_of, visit_days, visit_end, visit_start }
 import ./visas { Spending, Visa, cover_fault, is_covered, is_spent_fairly, spend_entries }
 
 // The stays are in order of date, and no two of them clash.
@@ -36,14 +36,15 @@ pub fn Journey.spans_in(self, area: Str) -> List<Span> {
 // Whether the rules let the player be there on this day of this stay.
 spec fn is_allowed(journey: Journey, rules: Rules, spent: [Size?], at: Size, day: Int) -> Bool {
   if at >= journey.stays.size { return false }
-  entry = entry_of(journey.stays, at)
+  entry = visit_start(journey.stays, at)
   passport = journey.stays[entry].passport
   area = journey.stays[entry].area
-  visit = visit_days(journey.stays, at)
+  entered = journey.stays[entry].days.first
+  left = journey.stays[visit_end(journey.stays, at)].days.last
   rule = rules.get(Scope { nationality: passport.nationality, area }) else return false
-  passports.is_good_for(passport, visit, rule.passport)
+  passports.is_good_for(passport, entered, left, rule.passport)
     and (not rule.needs_visa or is_covered(journey.stays, journey.visas, spent, entry, day))
-    and (if rule.days_per_visit is some(most) { day - visit.first + 1 <= most })
+    and (if rule.days_per_visit is some(most) { day - entered + 1 <= most })
     and every limit in rule.limits { is_within(limit, journey.spans_in(area), day) }
 }
 

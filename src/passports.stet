@@ -30,16 +30,14 @@ pub fn months_after(day: Day, months: Months) -> Day? {
   (try date_of(day).plus_months(months)).day_number()
 }
 
-pub spec fn is_good_for(passport: Passport, visit: Span, demands: Demands) -> Bool {
-  passport.valid.first <= visit.first
-    and visit.last <= passport.valid.last
-    and (months_after(visit.first, demands.months_after_entry) is some(a)
-      and a <= passport.valid.last)
-    and (months_after(visit.last, demands.months_after_exit) is some(b)
-      and b <= passport.valid.last)
+pub spec fn is_good_for(passport: Passport, entered: Day, left: Day, demands: Demands) -> Bool {
+  passport.valid.first <= entered
+    and left <= passport.valid.last
+    and (months_after(entered, demands.months_after_entry) is some(a) and a <= passport.valid.last)
+    and (months_after(left, demands.months_after_exit) is some(b) and b <= passport.valid.last)
     and if demands.max_years is some(years)
         and months_after(passport.valid.first, years * 12) is some(end) {
-          visit.first < end
+          entered < end
         }
 }
 
@@ -53,7 +51,7 @@ fn Passport.has_reached(self, age: Years, day: Day) -> Bool {
 
 // `visit` runs from entering the area to leaving it.
 pub fn Passport.fault(self, visit: Span, demands: Demands) -> Fault? {
-  claim (result is none) == is_good_for(self, visit, demands)
+  claim (result is none) == is_good_for(self, visit.first, visit.last, demands)
 
   // Whatever the rule asks, nobody is abroad for a day without a valid passport.
   claim if result is none {

@@ -19,17 +19,45 @@ pub data Stay {
   source: Source,
 }
 
+// Whether the player crosses a border to begin this stay. The claims are stated through this and
+// not `is_same_visit`, so that a slip in one can't change the other.
+pub spec fn is_entry(stays: [Stay], at: Int) -> Bool {
+  if at <= 0 or at >= stays.size { return true }
+  stays[at].area != stays[at - 1].area or stays[at].days.first != stays[at - 1].days.last
+}
+
+// The position of the last entry up to this stay.
+pub spec fn visit_start(stays: [Stay], at: Size) -> Size {
+  claim result <= at and is_entry(stays, result)
+  claim every i in result + 1..=at { not is_entry(stays, i) }
+
+  if is_entry(stays, at) { at } else { visit_start(stays, at - 1) }
+}
+
+// The position of the last stay before the next entry.
+pub spec fn visit_end(stays: [Stay], at: Int) -> Int {
+  decreases max(stays.size - at, 0)
+  claim at <= result and (result == at or result < stays.size) and is_entry(stays, result + 1)
+  claim every i in at + 1..=result { not is_entry(stays, i) }
+
+  if is_entry(stays, at + 1) { at } else { visit_end(stays, at + 1) }
+}
+
 // Whether going from one stay to the next is a move inside an area, with no border to cross.
-pub fn is_same_visit(before: Stay, after: Stay) -> Bool {
+fn is_same_visit(before: Stay, after: Stay) -> Bool {
   before.area == after.area and before.days.last == after.days.first
 }
 
 // Returns the position of the stay that began this one's visit.
 pub fn entry_of(stays: [Stay], at: Size) -> Size {
   require at < stays.size
-  claim result <= at
-  claim every i in result..at { is_same_visit(stays[i], stays[i + 1]) }
-  claim result == 0 or not is_same_visit(stays[result - 1], stays[result])
+  claim result == visit_start(stays, at)
+
+  // A border can't hide inside a visit: the player is in the area on every day since its entry.
+  claim every i in result..=at { stays[i].area == stays[at].area }
+  claim every day in stays[result].days.first..=stays[at].days.last {
+    any i in result..=at { stays[i].days.first <= day <= stays[i].days.last }
+  }
 
   var entry = at
   while entry > 0 and is_same_visit(stays[entry - 1], stays[entry]) { entry -= 1 }
@@ -39,9 +67,7 @@ pub fn entry_of(stays: [Stay], at: Size) -> Size {
 // Returns the position of the stay that ends this one's visit.
 pub fn exit_of(stays: [Stay], at: Size) -> Size {
   require at < stays.size
-  claim at <= result < stays.size
-  claim every i in at..result { is_same_visit(stays[i], stays[i + 1]) }
-  claim result == stays.size - 1 or not is_same_visit(stays[result], stays[result + 1])
+  claim result == visit_end(stays, at)
 
   var exit = at
   while exit + 1 < stays.size and is_same_visit(stays[exit], stays[exit + 1]) { exit += 1 }
@@ -51,8 +77,8 @@ pub fn exit_of(stays: [Stay], at: Size) -> Size {
 // Returns the days of the whole visit that this stay is part of.
 pub fn visit_days(stays: [Stay], at: Size) -> Span {
   require at < stays.size
-  claim result.first == stays[entry_of(stays, at)].days.first
-  claim result.last == stays[exit_of(stays, at)].days.last
+  claim result.first == stays[visit_start(stays, at)].days.first
+  claim result.last == stays[visit_end(stays, at)].days.last
 
   Span { first: stays[entry_of(stays, at)].days.first, last: stays[exit_of(stays, at)].days.last }
 }

@@ -2,7 +2,7 @@
 import ./days { Day }
 import ./entry_rules { Rules, Scope, scope_of }
 import ./journey { Journey, Problem }
-import ./stays { Source, Stay, entry_of }
+import ./stays { Source, Stay, entry_of, visit_start }
 import ./visas { Spending }
 
 pub data Concert { name: Text, day: Day, country: Text, source: Source }
@@ -33,7 +33,7 @@ pub fn Player.verdict(self, rules: Rules) -> Verdict {
   // Nobody is cleared for a stay without a rule for the passport that they entered on.
   claim if result is :cleared(_) {
     every at, stay in @journey.stays {
-      spec entry = @journey.stays[entry_of(@journey.stays, at)]
+      spec entry = @journey.stays[visit_start(@journey.stays, at)]
       if stay.kind is :planned {
         rules.has(Scope { nationality: entry.passport.nationality, area: entry.area })
       }

@@ -1,7 +1,7 @@
 // Spending visa entries, and whether a stay is covered by the visa that it was entered on.
 import ./days { Day, Span }
 import ./entry_rules { Rules, scope_of }
-import ./stays { Stay, entry_of, visit_days }
+import ./stays { Stay, entry_of, is_entry, visit_days, visit_start }
 
 pub type Entries = Int where it >= 0
 
@@ -47,7 +47,7 @@ pub fn spend_entries(stays: [Stay], visas: [Visa], rules: Rules) -> Spending {
 // A move inside an area spends nothing, and an earlier entry spends the visa that was recorded.
 pub spec fn is_spent_fairly(stays: [Stay], at: Size, visa: Size?) -> Bool {
   if at >= stays.size { return false }
-  if entry_of(stays, at) != at { return visa is none }
+  if not is_entry(stays, at) { return visa is none }
   if stays[at].kind is :earlier(recorded) { visa == recorded } else { true }
 }
 
@@ -101,11 +101,13 @@ pub fn cover_fault(stays: [Stay], visas: [Visa], spent: [Size?], at: Size) -> (D
   spec span = stays[at].days
   claim match result {
     none => every day in span.first..=span.last {
-      is_covered(stays, visas, spent, entry_of(stays, at), day)
+      is_covered(stays, visas, spent, visit_start(stays, at), day)
     }
     some((bad, _)) => span.first <= bad <= span.last
-      and not is_covered(stays, visas, spent, entry_of(stays, at), bad)
-      and every day in span.first..bad { is_covered(stays, visas, spent, entry_of(stays, at), day) }
+      and not is_covered(stays, visas, spent, visit_start(stays, at), bad)
+      and every day in span.first..bad {
+        is_covered(stays, visas, spent, visit_start(stays, at), day)
+      }
   }
 
   entry = entry_of(stays, at)
