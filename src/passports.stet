@@ -1,4 +1,5 @@
 // Whether a passport's dates are good enough for a visit.
+import time
 import ./days { Day, Span, date_of }
 
 // `valid` runs from the day of issue to the day of expiry.
@@ -25,20 +26,34 @@ pub type Fault =
   | short_after_exit(Months)
   | too_old(Years)
 
+// Whether `to` is at least this many months after `from`, as it's read off a calendar. A month
+// that's too short for the date counts from its last day. This doesn't use `months_after`, so that
+// a slip in one can't change the other.
+pub spec fn have_months_passed(from: Day, months: Int, to: Day) -> Bool {
+  start = time.Date.from_day_number(from)
+  end = time.Date.from_day_number(to)
+  apart = (end.year - start.year) * 12 + end.month - start.month
+  is_month_over = end.day == time.days_in_month(end.year, end.month)
+  apart > months or (apart == months and (end.day >= start.day or is_month_over))
+}
+
 // Returns none if that's past the end of the calendar, and so later than any day.
 pub fn months_after(day: Day, months: Months) -> Day? {
+  claim every to: Day {
+    have_months_passed(day, months, to) == (result is some(needed) and needed <= to)
+  }
+
   (try date_of(day).plus_months(months)).day_number()
 }
 
 pub spec fn is_good_for(passport: Passport, entered: Day, left: Day, demands: Demands) -> Bool {
   passport.valid.first <= entered
     and left <= passport.valid.last
-    and (months_after(entered, demands.months_after_entry) is some(a) and a <= passport.valid.last)
-    and (months_after(left, demands.months_after_exit) is some(b) and b <= passport.valid.last)
-    and if demands.max_years is some(years)
-        and months_after(passport.valid.first, years * 12) is some(end) {
-          entered < end
-        }
+    and have_months_passed(entered, demands.months_after_entry, passport.valid.last)
+    and have_months_passed(left, demands.months_after_exit, passport.valid.last)
+    and if demands.max_years is some(years) {
+      not have_months_passed(passport.valid.first, years * 12, entered)
+    }
 }
 
 fn Passport.lasts(self, months: Months, after: Day) -> Bool {
