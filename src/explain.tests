@@ -9,11 +9,7 @@ fn said(cause: Cause, is_earlier: Bool = false) -> Text {
   (first, middle) = (day("2027-03-01"), day("2027-03-04"))
   entry = if is_earlier { earlier_in("FR", first, middle) } else { stay_in("FR", first, middle) }
   passport = Passport { ..entry.passport, valid: dates("2017-02-01", "2027-05-01") }
-  route = Journey {
-    stays: [Stay { ..entry, passport }, stay_in("DE", middle, day("2027-03-09"))],
-    visas: [],
-  }
-
+  route = Journey([Stay { ..entry, passport }, stay_in("DE", middle, day("2027-03-09"))], [])
   sentence(route, Problem { stay: 1, day: day("2027-03-05"), cause })
 }
 

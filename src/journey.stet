@@ -2,11 +2,26 @@
 import ./days { Day, DayCount, Limit, Span, is_within }
 import ./entry_rules { Rule, Rules, Scope, scope_of }
 import ./passports
-import ./stays { Stay, entry_of, visit_days, visit_end, visit_start }
+import ./stays {
+  Stay, entry_of, first_conflict, is_in_order, sort_by_date, visit_days, visit_end, visit_start,
+}
 import ./visas { Spending, Visa, cover_fault, is_covered, is_spent_fairly, spend_entries }
 
-// The stays are in order of date, and no two of them clash.
-pub data Journey { stays: List<Stay>, visas: List<Visa> }
+pub type Journey { pub readonly stays: List<Stay>, pub readonly visas: List<Visa> }
+  claim is_in_order(@stays)
+
+// Puts the stays in order of date, and fails if two of them clash.
+pub fn Journey.new(take stays: List<Stay>, take visas: List<Visa>) -> Journey {
+  claim if succeeds {
+    is_permutation(result.stays, old stays) and result.visas == old visas
+  }
+
+  claim if is_in_order(old stays) { succeeds }
+
+  sort_by_date(edit stays)
+  if first_conflict(stays) is some(conflict) { fail conflict }
+  Journey { stays, visas }
+}
 
 pub type Cause =
   | no_rule(Scope)

@@ -10,7 +10,7 @@ fn first_problem(stays: [Stay], rule: Rule, held: List<Visa> = []) -> Problem? {
   rules[Scope { nationality: "GB", area: "Schengen" }] = rule
   rules[Scope { nationality: "IE", area: "Schengen" }] = open
   rules[Scope { nationality: "GB", area: "US" }] = open
-  Journey { stays: copy stays, visas: held }.check(rules).problem
+  Journey(copy stays, held).check(rules).problem
 }
 
 fn on_passport(nationality: Str, stay: Stay) -> Stay {

@@ -4,7 +4,7 @@ import ./days { date_of }
 import ./journey { Journey }
 import ./roster { Member, Roster }
 import ./sheet { Layout, Mistake, Row, key_of }
-import ./stays { Stay, clash, sort_by_date }
+import ./stays { Conflict, Stay }
 import ./tour { Concert, Player, Tour }
 
 pub const itinerary_file = Layout {
@@ -38,27 +38,28 @@ pub data Files {
 pub fn read_tour(files: Files) -> Tour {
   var places = Atlas.read(files.countries, files.rules)
   people = Roster.read(files.passports, files.visas, edit places)
-  var players = people.members.map(member => {
-    Player { name: member.name, journey: Journey { stays: [], visas: member.visas }, concerts: [] }
-  })
-
+  var routes = List.filled(people.members.size, List<Stay>())
   for row in earlier_file.rows(files.earlier) {
     for (at, stay) in read_stays(row, earlier_place(row, places), people) {
       visa = visa_used(row, people.members[at], stay)
-      players[at].journey.stays.push(Stay { ..stay, kind: :earlier(visa) })
+      routes[at].push(Stay { ..stay, kind: :earlier(visa) })
     }
   }
 
   // A country that nothing lists has no rule, so here it's left to be marked unknown.
   for row in itinerary_file.rows(files.itinerary) {
     for (at, stay) in read_stays(row, places.find_or_add(row.text("country")), people) {
-      players[at].journey.stays.push(stay)
+      routes[at].push(stay)
     }
   }
 
-  for edit player in players {
-    sort_by_date(edit player.journey.stays)
-    refuse_clashes(player)
+  var players = List<Player>()
+  for at, member in people.members {
+    route = Journey(replace(edit routes[at], []), member.visas) catch e {
+      fail conflict_mistake(member.name, e)
+    }
+
+    players.push(Player { name: member.name, journey: route, concerts: [] })
   }
 
   var concerts = List<Concert>()
@@ -131,23 +132,18 @@ fn visa_used(row: Row, member: Member, stay: Stay) -> Size? {
   try valid.first()
 }
 
-fn refuse_clashes(player: Player) {
-  route = player.journey.stays
-  for at in 1..route.size {
-    before = route[at - 1]
-    after = route[at]
-    reason = clash(before, after) else continue
-    other = "{before.country} ({before.source.file}:{before.source.line})"
-    message = match reason {
-      :overlap => "{player.name} is still in {other} until {date_of(before.days.last)}"
-      :unclear_night => "{player.name} leaves {other} the day before this; make the dates meet if "
-        + "the night is spent in {after.area}, or add a stay for where it's spent"
-      :earlier_too_late => "{player.name}'s journey has already reached {other}, so this stay "
-        + "belongs in itinerary.csv"
-    }
-
-    fail Mistake { source: after.source, message }
+fn conflict_mistake(name: Str, conflict: Conflict) -> Mistake {
+  Conflict { before, after, reason } = conflict
+  other = "{before.country} ({before.source.file}:{before.source.line})"
+  message = match reason {
+    :overlap => "{name} is still in {other} until {date_of(before.days.last)}"
+    :unclear_night => "{name} leaves {other} the day before this; make the dates meet if "
+      + "the night is spent in {after.area}, or add a stay for where it's spent"
+    :earlier_too_late =>
+      "{name}'s journey has already reached {other}, so this stay " + "belongs in itinerary.csv"
   }
+
+  Mistake { source: after.source, message }
 }
 
 // A concert that's off the itinerary would take the player over a border that nothing checks.

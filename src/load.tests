@@ -66,6 +66,13 @@ test "stays that clash are refused" {
     .starts_with("earlier.csv:2: Bo's journey has already reached France (itinerary.csv:2)")
 }
 
+test "a flight across the date line can't hide an overlap in one area" {
+  there = "Ann,France,2027-03-01,2027-03-05\nAnn,Japan,2027-03-04,2027-03-05\n"
+  expect mistake_in(there + "Ann,Spain,2027-03-04,2027-03-09")
+    == "itinerary.csv:4: Ann is still in France (itinerary.csv:2) until 2027-03-05"
+  expect mistake_in(there + "Ann,Spain,2027-03-05,2027-03-09") == "no mistake"
+}
+
 test "a concert has to be on the itinerary of each of its players" {
   france = "Ann,France,2027-03-05,2027-03-09"
   expect mistake_in(france, concerts: "Paris,2027-03-06,France,everyone")

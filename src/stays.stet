@@ -83,8 +83,31 @@ pub fn visit_days(stays: [Stay], at: Size) -> Span {
   Span { first: stays[entry_of(stays, at)].days.first, last: stays[exit_of(stays, at)].days.last }
 }
 
+pub spec fn is_sorted_by_arrival(stays: [Stay]) -> Bool {
+  every at in 1..stays.size { stays[at - 1].days.first <= stays[at].days.first }
+}
+
+// Whether one stay can come anywhere after another. They may share the day of travel, and in
+// different areas also the day before it, for a flight across the date line.
+pub spec fn may_follow(before: Stay, after: Stay) -> Bool {
+  before.days.first <= after.days.first
+    and before.days.last <= after.days.last
+    and before.days.last - after.days.first <= Int(before.area != after.area)
+    and (before.kind is :earlier(_) or after.kind is :planned)
+}
+
+// Whether the stays are in order of date, and no two of them clash.
+pub spec fn is_in_order(stays: [Stay]) -> Bool {
+  every at in 1..stays.size {
+    (stays[at].area != stays[at - 1].area or stays[at].days.first != stays[at - 1].days.last + 1)
+      and every before in 0..at { may_follow(stays[before], stays[at]) }
+  }
+}
+
 // Stays of the same dates keep their order, which is all that says which came first.
 pub fn sort_by_date(edit stays: List<Stay>) {
+  claim is_permutation(stays, old stays) and is_sorted_by_arrival(stays)
+
   stays.sort_by(stay => (stay.days.first, stay.days.last))
 }
 
@@ -93,8 +116,35 @@ pub type Clash =
   | unclear_night     // The player may have stayed in the area, or may have spent an entry.
   | earlier_too_late  // It would be part of the journey, but never checked.
 
+pub data Conflict { before: Stay, after: Stay, reason: Clash }
+
+// Returns the first stay that can't follow those before it.
+pub fn first_conflict(stays: [Stay]) -> Conflict? {
+  proved require is_sorted_by_arrival(stays)
+  claim (result is none) == is_in_order(stays)
+
+  for at, after in stays {
+    invariant is_in_order(stays[..at])
+
+    before = stays[..at].last() else continue
+    if clash(before, after) is some(reason) { return Conflict { before, after, reason } }
+
+    // Crossing the date line mustn't lead back into a stay that hasn't ended.
+    if after.days.first < before.days.last
+        and stays[..at].first_where(other => is_return_during(other, after)) is some(other) {
+      return Conflict { before: other, after, reason: :overlap }
+    }
+  }
+
+  none
+}
+
+fn is_return_during(before: Stay, after: Stay) -> Bool {
+  before.area == after.area and after.days.first < before.days.last
+}
+
 // Says why one stay can't be followed by the next in order of date.
-pub fn clash(before: Stay, after: Stay) -> Clash? {
+fn clash(before: Stay, after: Stay) -> Clash? {
   if after.days.first < before.days.last and not may_cross_date_line(before, after) {
     return :overlap
   }

@@ -6,7 +6,7 @@ fn concert_in(country: Str, day: Day) -> Concert {
 }
 
 fn ann(route: [Stay], concerts: List<Concert> = []) -> Player {
-  Player { name: "Ann", journey: Journey { stays: copy route, visas: [] }, concerts }
+  Player { name: "Ann", journey: Journey(copy route, []), concerts }
 }
 
 // A British passport may spend five days at a time in Japan, and there are no other rules.

@@ -15,7 +15,7 @@ fn shares(all: [Stay], rule: Rule) -> List<(Int, Share)> {
     entries: 2,
   }
 
-  route = Journey { stays: copy all, visas: [visa] }
+  route = Journey(copy all, [visa])
   rules = Map.of_pairs([(Scope { nationality: "GB", area: "Schengen" }, rule)])
   :stopped(stop) = Player { name: "Ann", journey: route, concerts: [] }.verdict(rules)
     else panic("there's a problem")
