@@ -25,7 +25,7 @@ SPEC.md is silent on these. Each has the answer that can't clear a player wrongl
 - If one day has several problems, the order is: no rule, passport, visa, length of the visit, rolling limit.
 - A missing rule is listed even if it comes after the journey's first problem.
 - Of several visas that would do, a multiple-entry one is used first, and then the one that expires soonest. The report names the ones that a cleared player has to use.
-- A concert on the problem's date is safe if it's in a stay that the player has already finished.
+- A concert is safe if it's in a stay that the player has already finished, even on the problem's date or, across the date line, the day after.
 - Stays are put in order of date, and those with the same dates in the order of their rows.
 - Stays may share only their day of travel. A stay in another area may also begin a day before that, for flights across the date line.
 - Leaving an area one day and arriving in it the next, with no stay between, is refused, since it's unclear whether an entry was spent.

@@ -59,7 +59,7 @@ pub fn read_tour(files: Files) -> Tour {
       fail conflict_mistake(member.name, e)
     }
 
-    players.push(Player { name: member.name, journey: route, concerts: [] })
+    players.push(Player(member.name, route))
   }
 
   var concerts = List<Concert>()
@@ -77,7 +77,6 @@ pub fn read_tour(files: Files) -> Tour {
   }
 
   concerts.sort_by(concert => concert.day)
-  for edit player in players { player.concerts.sort_by(concert => concert.day) }
   Tour { players, concerts, rules: places.rules }
 }
 
@@ -146,12 +145,9 @@ fn conflict_mistake(name: Str, conflict: Conflict) -> Mistake {
   Mistake { source: after.source, message }
 }
 
-// A concert that's off the itinerary would take the player over a border that nothing checks.
 fn book(edit player: Player, concert: Concert) {
-  if not player.journey.stays.any(stay => concert.is_during(stay)) {
+  if not player.book(concert) {
     message = "{player.name}'s itinerary has no stay in {concert.country} on {date_of(concert.day)}"
     fail Mistake { source: concert.source, message }
   }
-
-  player.concerts.push(concert)
 }

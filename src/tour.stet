@@ -8,7 +8,15 @@ import ./visas { Spending }
 pub data Concert { name: Text, day: Day, country: Text, source: Source }
 
 // Concerts are in order of date, here and in a Tour.
-pub data Player { name: Text, journey: Journey, concerts: List<Concert> }
+pub type Player {
+  pub readonly name: Text,
+  pub readonly journey: Journey,
+  pub readonly concerts: List<Concert>,
+}
+  // A concert that's off the itinerary would take the player over a border that nothing checks.
+  claim every concert in @concerts {
+    any stay in @journey.stays { is_played_in(concert, stay) }
+  }
 
 pub data Tour { players: List<Player>, concerts: List<Concert>, rules: Rules }
 
@@ -16,17 +24,59 @@ pub type Verdict = cleared(Spending) | no_itinerary | stopped(Stop)
 
 pub data Stop { problem: Problem, spent: Spending, at_risk: List<Concert> }
 
-pub fn Concert.is_during(self, stay: Stay) -> Bool {
-  stay.kind is :planned and stay.country == @country and stay.days.has(@day)
+pub spec fn is_played_in(concert: Concert, stay: Stay) -> Bool {
+  stay.kind is :planned
+    and stay.country == concert.country
+    and stay.days.first <= concert.day <= stay.days.last
+}
+
+// Whether the player would reach the concert only after meeting the problem.
+spec fn comes_after(concert: Concert, problem: Problem, stays: [Stay]) -> Bool {
+  any at, stay in stays {
+    is_played_in(concert, stay)
+      and (at > problem.stay or (at == problem.stay and concert.day >= problem.day))
+  }
+}
+
+fn Concert.is_during(self, stay: Stay) -> Bool {
+  stay.kind is :planned and stay.days.has(@day) and stay.country == @country
+}
+
+pub fn Player.new(take name: Text, take journey: Journey) -> Player {
+  Player { name, journey, concerts: [] }
+}
+
+// Returns false if the player isn't planned to be there.
+pub fn Player.book(edit self, concert: Concert) -> Bool {
+  claim result == any stay in @journey.stays { is_played_in(concert, stay) }
+  claim is_permutation(@concerts, if result { old @concerts + [concert] } else { old @concerts })
+
+  if not @journey.stays.any(stay => concert.is_during(stay)) { return false }
+  @concerts.insert(@concerts.partition_point(other => other.day <= concert.day), concert)
+  true
 }
 
 pub fn Player.verdict(self, rules: Rules) -> Verdict {
   spec found = @journey.check(rules).problem
-  claim (result is :cleared(_))
-    == (found is none and @journey.stays.any(stay => stay.kind is :planned))
+  spec has_itinerary = any stay in @journey.stays { stay.kind is :planned }
+  claim match result {
+    :no_itinerary => not has_itinerary
+    :cleared(spent) => has_itinerary and found is none and spent == @journey.check(rules).spent
+    :stopped(stop) => found == stop.problem and stop.spent == @journey.check(rules).spent
+  }
+
   claim if result is :stopped(stop) {
-    found == stop.problem and every concert in @concerts {
-      if concert.day > stop.problem.day { stop.at_risk.has(concert) }
+    stop.at_risk == @concerts.filter(concert => comes_after(concert, stop.problem, @journey.stays))
+  }
+
+  // The manager isn't left counting on a concert that the player can't reach. One that isn't named
+  // is before the problem's date, or else in a stay that's over by then.
+  claim if result is :stopped(stop) {
+    every concert in @concerts {
+      stop.at_risk.has(concert)
+        or concert.day < stop.problem.day
+        or (concert.day <= stop.problem.day + 1
+          and any at in 0..stop.problem.stay { is_played_in(concert, @journey.stays[at]) })
     }
   }
 
@@ -47,10 +97,13 @@ pub fn Player.verdict(self, rules: Rules) -> Verdict {
   :stopped(Stop { problem, spent: outcome.spent, at_risk })
 }
 
-// The dates alone don't settle it on a day of travel: a concert before the border is safe.
+// The dates alone don't settle it on a day of travel: a concert before the border is safe, and
+// across the date line it may even have the later date.
 fn Concert.is_at_risk(self, stays: [Stay], problem: Problem) -> Bool {
-  @day > problem.day
-    or (@day == problem.day and @is_during(stays[problem.stay]))
+  require problem.stay < stays.size
+  claim result == comes_after(self, problem, stays)
+
+  (@day >= problem.day and @is_during(stays[problem.stay]))
     or stays[problem.stay + 1..].any(stay => @is_during(stay))
 }
 

@@ -6,7 +6,9 @@ fn concert_in(country: Str, day: Day) -> Concert {
 }
 
 fn ann(route: [Stay], concerts: List<Concert> = []) -> Player {
-  Player { name: "Ann", journey: Journey(copy route, []), concerts }
+  var player = Player("Ann", Journey(copy route, []))
+  for concert in concerts { expect player.book(concert) }
+  player
 }
 
 // A British passport may spend five days at a time in Japan, and there are no other rules.
@@ -41,6 +43,11 @@ test "on a day of travel, a concert before the border is safe" {
 test "a concert across the date line is at risk, though its date is earlier" {
   route = [stay_in("JP", 1, 6), stay_in("US", 5, 9)]
   expect names_at_risk(ann(route, [concert_in("JP", 5), concert_in("US", 5)])) == ["US 5"]
+}
+
+test "a concert before a flight across the date line is safe, though its date is later" {
+  route = [stay_in("JP", 2, 6), stay_in("US", 5, 9)]
+  expect names_at_risk(ann(route, [concert_in("JP", 6), concert_in("US", 6)])) == ["US 6"]
 }
 
 test "a missing rule is listed once, even after another problem" {

@@ -17,8 +17,7 @@ fn shares(all: [Stay], rule: Rule) -> List<(Int, Share)> {
 
   route = Journey(copy all, [visa])
   rules = Map.of_pairs([(Scope { nationality: "GB", area: "Schengen" }, rule)])
-  :stopped(stop) = Player { name: "Ann", journey: route, concerts: [] }.verdict(rules)
-    else panic("there's a problem")
+  :stopped(stop) = Player("Ann", route).verdict(rules) else panic("there's a problem")
   contributions(route, stop).map(found => (Int(found.stay.days.first), found.share))
 }
 
