@@ -5,7 +5,9 @@ import ./passports
 import ./stays {
   Stay, entry_of, first_conflict, is_in_order, sort_by_date, visit_days, visit_end, visit_start,
 }
-import ./visas { Spending, Visa, cover_fault, is_covered, is_spent_fairly, spend_entries }
+import ./visas {
+  Spending, Visa, cover_fault, is_covered, is_spent_fairly, is_spent_well, spend_entries,
+}
 
 pub type Journey { pub readonly stays: List<Stay>, pub readonly visas: List<Visa> }
   claim is_in_order(@stays)
@@ -82,8 +84,8 @@ spec fn is_first_in_stay(journey: Journey, rules: Rules, spent: [Size?], problem
 }
 
 pub fn Journey.check(self, rules: Rules) -> Outcome {
-  claim result.spent.size == @stays.size
-  claim every at in 0..@stays.size { is_spent_fairly(@stays, at, result.spent[at]) }
+  claim is_spent_fairly(@stays, rules, result.spent)
+  claim is_spent_well(@stays, @visas, rules, result.spent)
   claim match result.problem {
     none => every at in 0..@stays.size { is_clear(self, rules, result.spent, at) }
     some(problem) => is_first_in_stay(self, rules, result.spent, problem)

@@ -1,7 +1,7 @@
 // Spending visa entries, and whether a stay is covered by the visa that it was entered on.
 import ./days { Day, Span }
-import ./entry_rules { Rules, scope_of }
-import ./stays { Stay, entry_of, is_entry, visit_days, visit_start }
+import ./entry_rules { Rules, Scope, scope_of }
+import ./stays { Stay, entry_of, is_entry, visit_days, visit_end, visit_start }
 
 pub type Entries = Int where it >= 0
 
@@ -23,8 +23,7 @@ pub fn Visa.is_for(self, entry: Stay) -> Bool {
 // Follows the player across each border. Where no visa will do, it names the closest, so that
 // `cover_fault` can say what's wrong with it.
 pub fn spend_entries(stays: [Stay], visas: [Visa], rules: Rules) -> Spending {
-  claim result.size == stays.size
-  claim every at in 0..stays.size { is_spent_fairly(stays, at, result[at]) }
+  claim is_spent_fairly(stays, rules, result) and is_spent_well(stays, visas, rules, result)
 
   var spent = Spending()
   for at, stay in stays {
@@ -44,16 +43,94 @@ pub fn spend_entries(stays: [Stay], visas: [Visa], rules: Rules) -> Spending {
   spent
 }
 
-// A move inside an area spends nothing, and an earlier entry spends the visa that was recorded.
-pub spec fn is_spent_fairly(stays: [Stay], at: Size, visa: Size?) -> Bool {
-  if at >= stays.size { return false }
-  if not is_entry(stays, at) { return visa is none }
-  if stays[at].kind is :earlier(recorded) { visa == recorded } else { true }
+// Whether this stay is planned, and begins at a border where the rules ask for a visa.
+pub spec fn must_choose(stays: [Stay], rules: Rules, at: Int) -> Bool {
+  0 <= at < stays.size
+    and is_entry(stays, at)
+    and stays[at].kind is :planned
+    and rules.get(Scope { nationality: stays[at].passport.nationality, area: stays[at].area })
+      is some(rule)
+    and rule.needs_visa
+}
+
+// An earlier entry spends the visa that was recorded. Nothing is spent by a move inside an area,
+// or where no visa is needed.
+pub spec fn is_spent_fairly(stays: [Stay], rules: Rules, spent: [Size?]) -> Bool {
+  spent.size == stays.size and every at, stay in stays {
+    if is_entry(stays, at) and stay.kind is :earlier(recorded) {
+      spent[at] == recorded
+    } else {
+      must_choose(stays, rules, at) or spent[at] is none
+    }
+  }
+}
+
+pub spec fn is_spent_well(stays: [Stay], visas: [Visa], rules: Rules, spent: [Size?]) -> Bool {
+  spent.size <= stays.size and every at, chosen in spent {
+    if must_choose(stays, rules, at) {
+      is_best(visas, spent[..at], stays[at], stays[visit_end(stays, at)].days.last, chosen)
+    }
+  }
+}
+
+// If any visa would let the player in, the chosen one does, and is no worse. `left` is the visit's
+// last day.
+spec fn is_best(visas: [Visa], spent: [Size?], entry: Stay, left: Day, chosen: Size?) -> Bool {
+  every other in 0..visas.size {
+    if lets_in(visas, spent, entry, other) {
+      chosen is some(held)
+        and lets_in(visas, spent, entry, held)
+        and is_no_worse(visas[held], visas[other], left)
+    }
+  }
+}
+
+spec fn lets_in(visas: [Visa], spent: [Size?], entry: Stay, held: Size) -> Bool {
+  held < visas.size
+    and visas[held].passport == entry.passport.number
+    and visas[held].area == entry.area
+    and visas[held].valid.first <= entry.days.first <= visas[held].valid.last
+    and if visas[held].entries is some(entries) {
+      spent.count(each_one => each_one == held) < entries
+    }
+}
+
+// The chosen visa covers as much of the visit. If both cover it all, it has no limit on entries,
+// or else both have one and it expires no later.
+spec fn is_no_worse(chosen: Visa, other: Visa, left: Day) -> Bool {
+  chosen.valid.last >= min(other.valid.last, left)
+    and if other.valid.last >= left and chosen.entries is not none {
+      other.entries is not none and chosen.valid.last <= other.valid.last
+    }
 }
 
 fn best_visa(visas: [Visa], spent: [Size?], entry: Stay, visit: Span) -> Size? {
+  claim if visit.first == entry.days.first { is_best(visas, spent, entry, visit.last, result) }
+
+  // It's none only if the passport has no visa for the area, so the report can say so.
+  claim match result {
+    none => every visa in visas {
+      visa.passport != entry.passport.number or visa.area != entry.area
+    }
+    some(held) => held < visas.size
+      and visas[held].passport == entry.passport.number
+      and visas[held].area == entry.area
+  }
+
   var ranked = List<(Rank, Size)>()
   for at, visa in visas {
+    invariant every (its_rank, held) in ranked {
+      held < at
+        and visas[held].is_for(entry)
+        and its_rank == rank(visas[held], times_spent(spent, held), visit)
+    }
+
+    invariant every held in 0..at {
+      if visas[held].is_for(entry) {
+        any found in ranked { found.1 == held }
+      }
+    }
+
     if visa.is_for(entry) { ranked.push((rank(visa, times_spent(spent, at), visit), at)) }
   }
 
