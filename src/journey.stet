@@ -1,12 +1,16 @@
 // Follows one player's journey as far as its first problem.
+part proofs/journey
+
 import ./days { Day, DayCount, Limit, Span, is_within }
 import ./entry_rules { Rule, Rules, Scope, scope_of }
 import ./passports
 import ./stays {
-  Stay, entry_of, first_conflict, is_in_order, sort_by_date, visit_days, visit_end, visit_start,
+  Stay, entry_of, first_conflict, is_in_order, last_day, sort_by_date, visit_days, visit_end,
+  visit_start,
 }
 import ./visas {
-  Spending, Visa, cover_fault, is_covered, is_spent_fairly, is_spent_well, spend_entries,
+  Spending, Visa, best_choice_goes_as_far, must_choose, cover_fault, is_covered, is_spent_fairly,
+  is_spent_well, spend_entries,
 }
 
 pub type Journey { pub readonly stays: List<Stay>, pub readonly visas: List<Visa> }
@@ -101,6 +105,25 @@ pub fn Journey.check(self, rules: Rules) -> Outcome {
   }
 
   Outcome { spent, problem: none }
+}
+
+// A reported problem is real: whichever visas the player used, they couldn't get past it.
+pub proof fn problem_is_unavoidable(journey: Journey, rules: Rules, other: [Size?]) {
+  require is_spent_fairly(journey.stays, rules, other)
+  claim if journey.check(rules) returns outcome and outcome.problem is some(problem) {
+    not gets_past(journey, rules, other, problem)
+  }
+
+  if journey.check(rules) returns outcome
+      and outcome.problem is some(problem)
+      and gets_past(journey, rules, other, problem) {
+    best_choice_is_allowed(journey, rules, outcome.spent, other, problem)
+  }
+}
+
+spec fn gets_past(journey: Journey, rules: Rules, spent: [Size?], problem: Problem) -> Bool {
+  is_allowed(journey, rules, spent, problem.stay, problem.day)
+    and every at in 0..problem.stay { is_clear(journey, rules, spent, at) }
 }
 
 // On a day with several problems, this gives the first that it looks for.

@@ -43,6 +43,11 @@ pub spec fn visit_end(stays: [Stay], at: Int) -> Int {
   if is_entry(stays, at + 1) { at } else { visit_end(stays, at + 1) }
 }
 
+// The day on which this stay's visit ends.
+pub spec fn last_day(stays: [Stay], at: Int) -> Int {
+  if 0 <= at < stays.size { stays[visit_end(stays, at)].days.last } else { 0 }
+}
+
 // Whether going from one stay to the next is a move inside an area, with no border to cross.
 fn is_same_visit(before: Stay, after: Stay) -> Bool {
   before.area == after.area and before.days.last == after.days.first

@@ -1,7 +1,9 @@
 // Spending visa entries, and whether a stay is covered by the visa that it was entered on.
+part proofs/visas
+
 import ./days { Day, Span }
 import ./entry_rules { Rules, Scope, scope_of }
-import ./stays { Stay, entry_of, is_entry, visit_days, visit_end, visit_start }
+import ./stays { Stay, entry_of, is_entry, is_in_order, last_day, visit_days, visit_start }
 
 pub type Entries = Int where it >= 0
 
@@ -68,14 +70,14 @@ pub spec fn is_spent_fairly(stays: [Stay], rules: Rules, spent: [Size?]) -> Bool
 pub spec fn is_spent_well(stays: [Stay], visas: [Visa], rules: Rules, spent: [Size?]) -> Bool {
   spent.size <= stays.size and every at, chosen in spent {
     if must_choose(stays, rules, at) {
-      is_best(visas, spent[..at], stays[at], stays[visit_end(stays, at)].days.last, chosen)
+      is_best(visas, spent[..at], stays[at], last_day(stays, at), chosen)
     }
   }
 }
 
 // If any visa would let the player in, the chosen one does, and is no worse. `left` is the visit's
 // last day.
-spec fn is_best(visas: [Visa], spent: [Size?], entry: Stay, left: Day, chosen: Size?) -> Bool {
+spec fn is_best(visas: [Visa], spent: [Size?], entry: Stay, left: Int, chosen: Size?) -> Bool {
   every other in 0..visas.size {
     if lets_in(visas, spent, entry, other) {
       chosen is some(held)
@@ -85,19 +87,19 @@ spec fn is_best(visas: [Visa], spent: [Size?], entry: Stay, left: Day, chosen: S
   }
 }
 
+spec fn times_used(spent: [Size?], held: Int) -> Int { spent.count(each_one => each_one == held) }
+
 spec fn lets_in(visas: [Visa], spent: [Size?], entry: Stay, held: Size) -> Bool {
   held < visas.size
     and visas[held].passport == entry.passport.number
     and visas[held].area == entry.area
     and visas[held].valid.first <= entry.days.first <= visas[held].valid.last
-    and if visas[held].entries is some(entries) {
-      spent.count(each_one => each_one == held) < entries
-    }
+    and if visas[held].entries is some(entries) { times_used(spent, held) < entries }
 }
 
 // The chosen visa covers as much of the visit. If both cover it all, it has no limit on entries,
 // or else both have one and it expires no later.
-spec fn is_no_worse(chosen: Visa, other: Visa, left: Day) -> Bool {
+spec fn is_no_worse(chosen: Visa, other: Visa, left: Int) -> Bool {
   chosen.valid.last >= min(other.valid.last, left)
     and if other.valid.last >= left and chosen.entries is not none {
       other.entries is not none and chosen.valid.last <= other.valid.last
@@ -167,9 +169,7 @@ pub spec fn is_covered(
     and visas[held].area == stays[entry].area
     and visas[held].valid.first <= stays[entry].days.first <= visas[held].valid.last
     and day <= visas[held].valid.last
-    and if visas[held].entries is some(entries) {
-      spent[..entry + 1].count(each_one => each_one == held) <= entries
-    }
+    and if visas[held].entries is some(entries) { times_used(spent[..entry + 1], held) <= entries }
 }
 
 // Returns the first day of a stay that its visit's visa doesn't cover, and why.
