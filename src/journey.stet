@@ -87,12 +87,39 @@ spec fn is_first_in_stay(journey: Journey, rules: Rules, spent: [Size?], problem
     }
 }
 
+// Whether the cause is true of the problem's day. A missing rule is never given as anything else.
+pub spec fn is_true_cause(
+  journey: Journey,
+  rules: Rules,
+  spent: [Size?],
+  problem: Problem,
+) -> Bool {
+  if problem.stay >= journey.stays.size { return false }
+  entry = visit_start(journey.stays, problem.stay)
+  passport = journey.stays[entry].passport
+  area = journey.stays[entry].area
+  entered = journey.stays[entry].days.first
+  left = journey.stays[visit_end(journey.stays, problem.stay)].days.last
+  scope = Scope { nationality: passport.nationality, area }
+  rule = rules.get(scope) else return problem.cause == :no_rule(scope)
+  match problem.cause {
+    :no_rule(_) => false
+    :passport(fault) => passports.has_fault(passport, entered, left, rule.passport, fault)
+    :visa(fault) => rule.needs_visa
+      and visas.has_fault(journey.stays, journey.visas, spent, entry, problem.day, fault)
+    :long_visit(most) => rule.days_per_visit == most and problem.day - entered + 1 > most
+    :over_limit(limit) =>
+      rule.limits.has(limit) and not is_within(limit, journey.spans_in(area), problem.day)
+  }
+}
+
 pub fn Journey.check(self, rules: Rules) -> Outcome {
   claim is_spent_fairly(@stays, rules, result.spent)
   claim is_spent_well(@stays, @visas, rules, result.spent)
   claim match result.problem {
     none => every at in 0..@stays.size { is_clear(self, rules, result.spent, at) }
     some(problem) => is_first_in_stay(self, rules, result.spent, problem)
+      and is_true_cause(self, rules, result.spent, problem)
       and @stays[problem.stay].kind is :planned
       and every at in 0..problem.stay { is_clear(self, rules, result.spent, at) }
   }
@@ -135,6 +162,8 @@ fn Journey.problem_in(self, rules: Rules, spent: [Size?], at: Size) -> Problem? 
     }
     some(problem) => problem.stay == at and is_first_in_stay(self, rules, spent, problem)
   }
+
+  claim if result is some(problem) { is_true_cause(self, rules, spent, problem) }
 
   span = @stays[at].days
   entry = @stays[entry_of(@stays, at)]

@@ -56,6 +56,25 @@ pub spec fn is_good_for(passport: Passport, entered: Day, left: Day, demands: De
     }
 }
 
+pub spec fn has_fault(
+  passport: Passport,
+  entered: Day,
+  left: Day,
+  demands: Demands,
+  fault: Fault,
+) -> Bool {
+  match fault {
+    :not_issued => entered < passport.valid.first
+    :expires => passport.valid.last < left
+    :short_after_entry(months) => months == demands.months_after_entry
+      and not have_months_passed(entered, months, passport.valid.last)
+    :short_after_exit(months) => months == demands.months_after_exit
+      and not have_months_passed(left, months, passport.valid.last)
+    :too_old(years) =>
+      demands.max_years == years and have_months_passed(passport.valid.first, years * 12, entered)
+  }
+}
+
 fn Passport.lasts(self, months: Months, after: Day) -> Bool {
   months_after(after, months) is some(needed) and needed <= @valid.last
 }
@@ -67,6 +86,7 @@ fn Passport.has_reached(self, age: Years, day: Day) -> Bool {
 // `visit` runs from entering the area to leaving it.
 pub fn Passport.fault(self, visit: Span, demands: Demands) -> Fault? {
   claim (result is none) == is_good_for(self, visit.first, visit.last, demands)
+  claim if result is some(fault) { has_fault(self, visit.first, visit.last, demands, fault) }
 
   // Whatever the rule asks, nobody is abroad for a day without a valid passport.
   claim if result is none {

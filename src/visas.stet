@@ -172,6 +172,34 @@ pub spec fn is_covered(
     and if visas[held].entries is some(entries) { times_used(spent[..entry + 1], held) <= entries }
 }
 
+// Whether this is what's wrong, on `day`, with the visa for the visit that began at `entry`.
+pub spec fn has_fault(
+  stays: [Stay],
+  visas: [Visa],
+  spent: [Size?],
+  entry: Size,
+  day: Int,
+  fault: Fault,
+) -> Bool {
+  if entry >= stays.size or entry >= spent.size { return false }
+  held = spent[entry] else return fault is :missing
+  visa = visas.get(held) else return false
+  arrival = stays[entry]
+  if visa.passport != arrival.passport.number or visa.area != arrival.area {
+    return fault is :missing
+  }
+
+  match fault {
+    :missing => false
+    :not_valid(named) =>
+      named == visa and not (visa.valid.first <= arrival.days.first <= visa.valid.last)
+    :used_up(named) => named == visa
+      and visa.entries is some(entries)
+      and times_used(spent[..entry], held) >= entries
+    :expires(named) => named == visa and visa.valid.last < day
+  }
+}
+
 // Returns the first day of a stay that its visit's visa doesn't cover, and why.
 pub fn cover_fault(stays: [Stay], visas: [Visa], spent: [Size?], at: Size) -> (Day, Fault)? {
   require at < stays.size and spent.size == stays.size
@@ -185,6 +213,10 @@ pub fn cover_fault(stays: [Stay], visas: [Visa], spent: [Size?], at: Size) -> (D
       and every day in span.first..bad {
         is_covered(stays, visas, spent, visit_start(stays, at), day)
       }
+  }
+
+  claim if result is some((bad, fault)) {
+    has_fault(stays, visas, spent, visit_start(stays, at), bad, fault)
   }
 
   entry = entry_of(stays, at)
