@@ -107,19 +107,79 @@ fn Concert.is_at_risk(self, stays: [Stay], problem: Problem) -> Bool {
     or stays[problem.stay + 1..].any(stay => @is_during(stay))
 }
 
+// Whether the stay is planned, is in this area, and is part of a visit that began on a passport of
+// this nationality.
+spec fn needs_rule(route: [Stay], at: Size, scope: Scope) -> Bool {
+  at < route.size
+    and route[at].kind is :planned
+    and route[at].area == scope.area
+    and route[visit_start(route, at)].passport.nationality == scope.nationality
+}
+
+spec fn is_listed(missing: Map<Scope, List<Text>>, scope: Scope, name: Text) -> Bool {
+  missing.get(scope) is some(names) and names.has(name)
+}
+
+spec fn lacks_rule(players: [Player], rules: Rules, scope: Scope, name: Text) -> Bool {
+  not rules.has(scope) and any player in players {
+    player.name == name
+      and any at in 0..player.journey.stays.size { needs_rule(player.journey.stays, at, scope) }
+  }
+}
+
 // Returns the names of the players who need each rule that's missing. It looks past a journey's
 // first problem, so that one problem can't hide an unknown destination.
 pub fn Tour.missing_rules(self) -> Map<Scope, List<Text>> {
-  var missing = Map<Scope, List<Text>>()
-  for player in @players {
-    route = player.journey.stays
-    for at, stay in route {
-      scope = scope_of(route[entry_of(route, at)])
-      if stay.kind is :planned and not @rules.has(scope) {
-        missing.get_or_insert(scope, []).push_unique(player.name)
-      }
+  claim every scope: Scope {
+    every name: Text {
+      is_listed(result, scope, name) == lacks_rule(@players, @rules, scope, name)
     }
   }
 
+  var missing = Map<Scope, List<Text>>()
+  for done, player in @players {
+    invariant every scope: Scope {
+      every name: Text {
+        is_listed(missing, scope, name) == lacks_rule(@players[..done], @rules, scope, name)
+      }
+    }
+
+    player.add_missing_rules(@rules, edit missing)
+  }
+
   missing
+}
+
+fn Player.add_missing_rules(self, rules: Rules, edit missing: Map<Scope, List<Text>>) {
+  claim is_added(old missing, missing, self, rules, @journey.stays.size)
+
+  route = @journey.stays
+  for at, stay in route {
+    invariant is_added(old missing, missing, self, rules, at)
+
+    scope = scope_of(route[entry_of(route, at)])
+    if stay.kind is :planned and not rules.has(scope) {
+      missing.get_or_insert(scope, []).push_unique(@name)
+    }
+  }
+}
+
+// Whether all that has been added is the player's name, for the rules that their first `count`
+// stays lack.
+spec fn is_added(
+  before: Map<Scope, List<Text>>,
+  after: Map<Scope, List<Text>>,
+  player: Player,
+  rules: Rules,
+  count: Size,
+) -> Bool {
+  every scope: Scope {
+    every name: Text {
+      is_listed(after, scope, name)
+        == (is_listed(before, scope, name)
+          or (name == player.name
+            and not rules.has(scope)
+            and any at in 0..count { needs_rule(player.journey.stays, at, scope) }))
+    }
+  }
 }
