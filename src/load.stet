@@ -2,6 +2,7 @@
 import ./atlas { Atlas, Place }
 import ./days { date_of }
 import ./journey { Journey }
+import ./passports { Passport }
 import ./roster { Member, Roster }
 import ./sheet { Layout, Mistake, Row, key_of }
 import ./stays { Conflict, Stay }
@@ -36,34 +37,129 @@ pub data Files {
 }
 
 pub fn read_tour(files: Files) -> Tour {
-  var places = Atlas.read(files.countries, files.rules)
-  people = Roster.read(files.passports, files.visas, edit places)
-  var routes = List.filled(people.members.size, List<Stay>())
-  for row in earlier_file.rows(files.earlier) {
-    for (at, stay) in read_stays(row, earlier_place(row, places), people) {
-      visa = visa_used(row, people.members[at], stay)
-      routes[at].push(Stay { ..stay, kind: :earlier(visa) })
-    }
+  // No player, visa, stay or concert is lost between its row and the check.
+  claim if succeeds {
+    read_names(files) returns (_, people)
+      and is_roster(result.players, people.members)
+      and earlier_file.rows(files.earlier) returns earlier
+      and has_stays(routes_of(result.players), earlier, people, false)
+      and itinerary_file.rows(files.itinerary) returns planned
+      and has_stays(routes_of(result.players), planned, people, true)
+      and concerts_file.rows(files.concerts) returns concerts
+      and has_concerts(result.players, concerts, people)
   }
 
-  // A country that nothing lists has no rule, so here it's left to be marked unknown.
-  for row in itinerary_file.rows(files.itinerary) {
-    for (at, stay) in read_stays(row, places.find_or_add(row.text("country")), people) {
-      routes[at].push(stay)
+  (named, people) = read_names(files)
+  var places = named, routes = List.filled(people.members.size, List<Stay>())
+  add_earlier(edit routes, earlier_file.rows(files.earlier), places, people)
+  add_planned(edit routes, itinerary_file.rows(files.itinerary), edit places, people)
+  var players = players_on(routes, people.members)
+  concerts = book_concerts(edit players, concerts_file.rows(files.concerts), edit places, people)
+  Tour { players, concerts, rules: places.rules }
+}
+
+fn read_names(files: Files) -> (Atlas, Roster) {
+  var places = Atlas.read(files.countries, files.rules)
+  people = Roster.read(files.passports, files.visas, edit places)
+  (places, people)
+}
+
+fn add_earlier(edit routes: List<List<Stay>>, rows: [Row], places: Atlas, people: Roster) {
+  claim if succeeds {
+    has_stays(routes, rows, people, false) and keeps_stays(old routes, routes)
+  }
+
+  for done, row in rows {
+    invariant has_stays(routes, rows[..done], people, false) and keeps_stays(old routes, routes)
+
+    add_row(edit routes, row, earlier_place(row, places), people, is_planned: false)
+  }
+}
+
+// A country that nothing lists has no rule, so here it's left to be marked unknown.
+fn add_planned(edit routes: List<List<Stay>>, rows: [Row], edit places: Atlas, people: Roster) {
+  claim if succeeds {
+    has_stays(routes, rows, people, true) and keeps_stays(old routes, routes)
+  }
+
+  for done, row in rows {
+    invariant has_stays(routes, rows[..done], people, true) and keeps_stays(old routes, routes)
+
+    add_row(edit routes, row, places.find_or_add(row.text("country")), people, is_planned: true)
+  }
+}
+
+fn add_row(
+  edit routes: List<List<Stay>>,
+  row: Row,
+  place: Place,
+  people: Roster,
+  is_planned: Bool,
+) {
+  claim if succeeds {
+    people.travelers_in(row) returns travelers
+      and has_row(routes, row, travelers, is_planned)
+      and keeps_stays(old routes, routes)
+  }
+
+  span = row.span("arrive", "depart")
+  travelers = people.travelers_in(row)
+  for done, (at, passport) in travelers {
+    invariant has_row(routes, row, travelers[..done], is_planned)
+      and keeps_stays(old routes, routes)
+
+    var stay = Stay {
+      kind: :planned,
+      country: place.country,
+      area: place.area,
+      days: span,
+      passport,
+      trip: row.cell("trip"),
+      source: row.source,
     }
+
+    if not is_planned {
+      stay.kind = :earlier(visa_used(row, people.members[at], stay))
+    }
+
+    routes[at].push(stay)
+  }
+}
+
+fn players_on(take routes: List<List<Stay>>, members: [Member]) -> List<Player> {
+  require routes.size == members.size
+  claim if succeeds {
+    is_roster(result, members) and keeps_stays(old routes, routes_of(result))
   }
 
   var players = List<Player>()
-  for at, member in people.members {
-    route = Journey(replace(edit routes[at], []), member.visas) catch e {
-      fail conflict_mistake(member.name, e)
-    }
+  for at, stays in take routes {
+    invariant is_roster(players, members[..at])
+      and keeps_stays((old routes)[..at], routes_of(players))
 
+    member = members[at]
+    route = Journey(stays, member.visas) catch e { fail conflict_mistake(member.name, e) }
     players.push(Player(member.name, route))
   }
 
+  players
+}
+
+// Returns the concerts in order of date.
+fn book_concerts(
+  edit players: List<Player>,
+  rows: [Row],
+  edit places: Atlas,
+  people: Roster,
+) -> List<Concert> {
+  claim if succeeds {
+    has_concerts(players, rows, people) and only_books(old players, players)
+  }
+
   var concerts = List<Concert>()
-  for row in concerts_file.rows(files.concerts) {
+  for done, row in rows {
+    invariant has_concerts(players, rows[..done], people) and only_books(old players, players)
+
     country = places.find_or_add(row.text("country")).country
     concert = Concert {
       name: row.text("concert"),
@@ -72,31 +168,12 @@ pub fn read_tour(files: Files) -> Tour {
       source: row.source,
     }
 
-    for at in people.players_in(row) { book(edit players[at], concert) }
+    book(edit players, people.players_in(row), concert)
     concerts.push(concert)
   }
 
   concerts.sort_by(concert => concert.day)
-  Tour { players, concerts, rules: places.rules }
-}
-
-// Returns a planned stay for each of the row's players, with their position in the roster.
-fn read_stays(row: Row, place: Place, people: Roster) -> List<(Size, Stay)> {
-  span = row.span("arrive", "depart")
-  people.travelers_in(row).map(((at, passport)) => {
-    (
-      at,
-      Stay {
-        kind: :planned,
-        country: place.country,
-        area: place.area,
-        days: span,
-        passport,
-        trip: row.cell("trip"),
-        source: row.source,
-      },
-    )
-  })
+  concerts
 }
 
 // If the country were misspelled, or left out of its area, its days would go uncounted.
@@ -139,15 +216,97 @@ fn conflict_mistake(name: Str, conflict: Conflict) -> Mistake {
     :unclear_night => "{name} leaves {other} the day before this; make the dates meet if "
       + "the night is spent in {after.area}, or add a stay for where it's spent"
     :earlier_too_late =>
-      "{name}'s journey has already reached {other}, so this stay " + "belongs in itinerary.csv"
+      "{name}'s journey has already reached {other}, so this stay belongs in itinerary.csv"
   }
 
   Mistake { source: after.source, message }
 }
 
-fn book(edit player: Player, concert: Concert) {
-  if not player.book(concert) {
-    message = "{player.name}'s itinerary has no stay in {concert.country} on {date_of(concert.day)}"
-    fail Mistake { source: concert.source, message }
+fn book(edit players: List<Player>, booked: [Size], concert: Concert) {
+  claim if succeeds {
+    only_books(old players, players)
+      and every at in booked { at < players.size and players[at].concerts.has(concert) }
+  }
+
+  for done, at in booked {
+    invariant only_books(old players, players)
+    invariant every other in booked[..done] {
+      other < players.size and players[other].concerts.has(concert)
+    }
+
+    if not players[at].book(concert) {
+      name = players[at].name
+      message = "{name}'s itinerary has no stay in {concert.country} on {date_of(concert.day)}"
+      fail Mistake { source: concert.source, message }
+    }
+  }
+}
+
+// The rest is the terms that the claims above are stated in.
+
+// Whether the stay has the row's line and dates, and this passport.
+spec fn is_from(stay: Stay, row: Row, passport: Passport, is_planned: Bool) -> Bool {
+  stay.source == row.source
+    and (stay.kind is :planned) == is_planned
+    and stay.passport == passport
+    and row.span("arrive", "depart") returns span
+    and stay.days == span
+}
+
+// Whether each row is a stay on the route of each of its players. `routes` is in the roster's
+// order.
+spec fn has_stays(routes: [List<Stay>], rows: [Row], people: Roster, is_planned: Bool) -> Bool {
+  every row in rows {
+    people.travelers_in(row) returns travelers and has_row(routes, row, travelers, is_planned)
+  }
+}
+
+spec fn has_row(
+  routes: [List<Stay>],
+  row: Row,
+  travelers: [(Size, Passport)],
+  is_planned: Bool,
+) -> Bool {
+  every (at, passport) in travelers {
+    at < routes.size and any stay in routes[at] { is_from(stay, row, passport, is_planned) }
+  }
+}
+
+spec fn routes_of(players: [Player]) -> [List<Stay>] { players.map(player => player.journey.stays) }
+
+// Whether each row is a concert of each of its players.
+spec fn has_concerts(players: [Player], rows: [Row], people: Roster) -> Bool {
+  every row in rows {
+    people.players_in(row) returns booked and has_concert(players, row, booked)
+  }
+}
+
+spec fn has_concert(players: [Player], row: Row, booked: [Size]) -> Bool {
+  row.day("date") returns day and every at in booked {
+    at < players.size and any concert in players[at].concerts {
+      concert.source == row.source and concert.day == day
+    }
+  }
+}
+
+spec fn is_roster(players: [Player], members: [Member]) -> Bool {
+  players.size == members.size and every at, player in players {
+    player.name == members[at].name and player.journey.visas == members[at].visas
+  }
+}
+
+// Whether every stay that was on a route still is.
+spec fn keeps_stays(before: [List<Stay>], after: [List<Stay>]) -> Bool {
+  before.size == after.size and every at, route in before {
+    every stay in route { after[at].has(stay) }
+  }
+}
+
+// Whether the players are the same, but for concerts that were added.
+spec fn only_books(before: [Player], after: [Player]) -> Bool {
+  before.size == after.size and every at, player in before {
+    after[at].name == player.name
+      and after[at].journey == player.journey
+      and every concert in player.concerts { after[at].concerts.has(concert) }
   }
 }

@@ -114,6 +114,10 @@ pub fn Roster.players_in(self, row: Row) -> List<Size> {
 
 // Returns each of a row's players with the passport that they travel on.
 pub fn Roster.travelers_in(self, row: Row) -> List<(Size, Passport)> {
+  claim if succeeds {
+    @players_in(row) returns players and result.map(found => found.0) == players
+  }
+
   players = @players_in(row)
   var chosen = Map<Size, Passport>()
   for number in items(row.cell("passports") else "") {
