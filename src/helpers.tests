@@ -1,7 +1,9 @@
 import time
 import ./days { Day, Span }
+import ./load
 import ./passports { Passport }
 import ./stays { Source, Stay }
+import ./tour { Tour }
 
 pub fn day(date: Str) -> Day {
   (time.Date.parse(date) else panic("not a date")).day_number()
@@ -28,4 +30,17 @@ pub fn stay_in(country: Str, first: Day, last: Day) -> Stay {
 
 pub fn earlier_in(country: Str, first: Day, last: Day, visa: Size? = none) -> Stay {
   Stay { ..stay_in(country, first, last), kind: :earlier(visa) }
+}
+
+// `texts` has the text of each file, by its name.
+pub fn tour_from(texts: Map<Text, Text>) -> Tour {
+  load.read_tour(load.Files {
+    countries: texts["countries.csv"],
+    rules: texts["rules.csv"],
+    passports: texts["passports.csv"],
+    visas: texts["visas.csv"],
+    earlier: texts["earlier.csv"],
+    itinerary: texts["itinerary.csv"],
+    concerts: texts["concerts.csv"],
+  })
 }

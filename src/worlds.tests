@@ -1,0 +1,264 @@
+// Makes up tours, and writes them out as the manager's files. Dates are day numbers, and countries,
+// areas, nationalities and a person's documents are known by their positions.
+import random { Rng }
+import time
+import ./helpers { day }
+
+pub data Paper { nationality: Int, issued: Int, expires: Int }
+pub data Permit { passport: Int, area: Int, from: Int, until: Int, entries: Int? }
+
+// Each of `limits` is the most days, and the window.
+pub data Law {
+  needs_visa: Bool,
+  per_visit: Int?,
+  limits: List<(Int, Int)>,
+  after_entry: Int?,
+  after_exit: Int?,
+  max_years: Int?,
+}
+
+// `row` is a position in the world's rows.
+pub data Leg {
+  row: Int,
+  country: Int,
+  arrive: Int,
+  depart: Int,
+  is_earlier: Bool,
+  passport: Int = 0,
+  visa: Int? = none,
+}
+
+// The legs are in the order in which they're traveled.
+pub data Person { name: Text, papers: List<Paper>, permits: List<Permit>, legs: List<Leg> = [] }
+
+// A line of earlier.csv or itinerary.csv. Each file's lines are in order of `rank`.
+pub data Row { is_earlier: Bool, text: Text, rank: Int }
+
+pub data Gig { name: Text, day: Int, country: Int, players: List<Int>, cell: Text }
+
+// A law's key is the nationality and the area.
+pub data World {
+  laws: Map<(Int, Int), Law>,
+  people: List<Person>,
+  rows: List<Row> = [],
+  gigs: List<Gig> = [],
+}
+
+// Countries 0 and 1 make up area 0, country 2 is all of area 1, and country 3 is in no shared area.
+pub fn Leg.area(self) -> Int { max(@country - 1, 0) }
+
+pub fn area_name(area: Int) -> Text {
+  if area == 2 { "C3" } else { "A{area}" }
+}
+
+pub fn date(number: Int) -> time.Date { time.Date.from_day_number(number) }
+
+pub fn Permit.opens(self, leg: Leg) -> Bool {
+  @passport == leg.passport and @area == leg.area() and @from <= leg.arrive <= @until
+}
+
+pub fn random_world(seed: u64) -> World {
+  var rng = random.new(seed), laws = Map<(Int, Int), Law>()
+  for nationality in 0..2 {
+    for area in 0..3 {
+      if rng.below(20) > 0 { laws[(nationality, area)] = random_law(edit rng) }
+    }
+  }
+
+  // The tour may meet the end of any month, including the February of a leap year.
+  start = day("2027-01-01") + rng.below(730)
+  names = ["Ann", "Bo Chan", "Cy", "Di"][..rng.between(1, 4)]
+  var world = World { laws, people: names.map(name => random_person(name, start, edit rng)) }
+  earlier_count = rng.below(5)
+  for at in 0..earlier_count + rng.between(1, 8) {
+    world.add_row(start, is_earlier: at < earlier_count, edit rng)
+  }
+
+  rng.shuffle(edit world.gigs)
+  world
+}
+
+fn sometimes(edit rng: Rng, one_in: Int, low: Int, high: Int) -> Int? {
+  if rng.below(one_in) == 0 { rng.between(low, high) } else { none }
+}
+
+fn random_law(edit rng: Rng) -> Law {
+  limits = List.filled_by(rng.below(4), _ => {
+    most = rng.between(3, 17)
+    (most, most + rng.below(20))
+  })
+
+  Law {
+    needs_visa: rng.below(2) == 0,
+    per_visit: sometimes(edit rng, 2, 0, 22),
+    limits,
+    after_entry: sometimes(edit rng, 2, 0, 2),
+    after_exit: sometimes(edit rng, 2, 0, 2),
+    max_years: sometimes(edit rng, 2, 1, 2),
+  }
+}
+
+fn random_person(name: Str, start: Int, edit rng: Rng) -> Person {
+  // A passport may be issued, turn one year old or expire while the tour is on.
+  papers = List.filled_by(rng.between(1, 2), _ => {
+    issued = start - (rng.choice([0, 365, 365, 100, 100, 100, 100, 100]) else 0) + rng.below(25)
+    expires = max(issued, start + rng.below(if rng.below(3) == 0 { 90 } else { 400 }))
+    Paper { nationality: rng.below(2), issued, expires }
+  })
+
+  permits = List.filled_by(rng.below(9), _ => {
+    from = start + max(rng.below(50) - 35, 0)
+    Permit {
+      passport: random_passport(papers.size, edit rng),
+      area: max(rng.below(5) - 2, 0),
+      from,
+      until: from + rng.below(60),
+      entries: if rng.below(5) == 0 { none } else { rng.choice([0, 1, 1, 1, 1, 2, 2, 2]) },
+    }
+  })
+
+  Person { name, papers, permits }
+}
+
+fn random_passport(count: Int, edit rng: Rng) -> Int { min(rng.below(4) / 3, count - 1) }
+
+// A row follows on from one person's last leg, and has most of the people that it would suit.
+fn World.add_row(edit self, start: Int, is_earlier: Bool, edit rng: Rng) {
+  leader = rng.below(@people.size)
+  gap = rng.choice([-1, -1, 0, 0, 0, 0, 0, 1, 2, 4, 7]) else 0
+  arrive = (@people[leader].legs.last()?.depart else start) + gap
+  depart = arrive + rng.below(6)
+  leg = Leg { row: @rows.size, country: max(rng.below(5) - 1, 0), arrive, depart, is_earlier }
+  var going = List<Int>(), numbers = List<Text>()
+  for at, edit person in @people {
+    if (at != leader and rng.below(4) == 0) or not person.has_room_for(leg) { continue }
+    passport = random_passport(person.papers.size, edit rng)
+    if person.papers.size > 1 or rng.below(3) == 0 { numbers.push("P{at}{passport}") }
+    person.legs.push(Leg { ..leg, passport })
+    going.push(at)
+  }
+
+  if going.is_empty() { return }
+  var text = "{@players_cell(going, edit rng)},C{leg.country},{date(arrive)},{date(depart)},"
+    + "{numbers.join("; ")},Trip {leg.row}"
+  if is_earlier {
+    text += ",{@record_visas(going, edit rng)}"
+  } else {
+    @add_gigs(leg, going, edit rng)
+  }
+
+  // The rank scrambles the dates, but rows with the same dates have to keep their order.
+  @rows.push(Row { is_earlier, text, rank: (arrive * 37 + depart * 59) % 101 })
+}
+
+// Whether NOTES.md lets this leg come next.
+fn Person.has_room_for(self, leg: Leg) -> Bool {
+  last = @legs.last() else return true
+  if last.area() == leg.area() and leg.arrive == last.depart + 1 { return false }
+  leg.arrive >= last.arrive and leg.depart >= last.depart and @legs.all(other => {
+    leg.arrive >= other.depart or (leg.arrive == other.depart - 1 and other.area() != leg.area())
+  })
+}
+
+fn World.players_cell(self, players: [Int], edit rng: Rng) -> Text {
+  var named = List<Text>(), others = List<Text>()
+  for at, person in @people {
+    name = if rng.below(4) == 0 { person.name.upper_ascii() } else { person.name }
+    if players.has(at) { named.push(name) } else { others.push(name) }
+  }
+
+  rng.shuffle(edit named)
+  if rng.below(2) == 0 { return named.join("; ") }
+  if others.is_empty() { "everyone" } else { "everyone except {others.join("; ")}" }
+}
+
+// Gives each player's latest leg its visa, and returns the cell that says so: a name that all of
+// them have, a blank if none of them has a choice, or else "none".
+fn World.record_visas(edit self, going: [Int], edit rng: Rng) -> Text {
+  valid = going.map(at => @people[at].visas_for_latest_leg())
+  named = rng.choice(valid[0].filter(visa => valid.all(own => own.has(visa))))
+  is_blank = valid.all(own => own.size <= 1) and rng.below(3) > 0
+  visa: Int? = if rng.below(4) == 0 { none } else { named }
+  for i, at in going {
+    edit legs = @people[at].legs
+    legs[legs.size - 1].visa = if is_blank { valid[i].first() } else { visa }
+  }
+
+  if is_blank { "" } else if visa is some(at) { "V{at}" } else { "none" }
+}
+
+fn Person.visas_for_latest_leg(self) -> List<Int> {
+  var valid = List<Int>()
+  for at, permit in @permits {
+    if permit.opens(@legs[@legs.size - 1]) { valid.push(at) }
+  }
+
+  valid
+}
+
+// There's a concert on each day of each planned row, and a few people sit each one out.
+fn World.add_gigs(edit self, leg: Leg, going: [Int], edit rng: Rng) {
+  for today in leg.arrive..=leg.depart {
+    players = going.filter(at => at == going[0] or rng.below(5) > 0)
+    cell = @players_cell(players, edit rng)
+    @gigs.push(Gig { name: "Gig {@gigs.size}", day: today, country: leg.country, players, cell })
+  }
+}
+
+// Says where a leg was written, as in "earlier.csv:2".
+pub fn World.source(self, leg: Leg) -> Text {
+  own = @rows[leg.row]
+  var line = 2
+  for at, row in @rows {
+    if row.is_earlier == own.is_earlier and (row.rank, at) < (own.rank, leg.row) { line += 1 }
+  }
+
+  "{if own.is_earlier { "earlier" } else { "itinerary" }}.csv:{line}"
+}
+
+fn cell(number: Int?) -> Text {
+  if number is some(value) { "{value}" } else { "" }
+}
+
+// Returns the text of each file, by its name.
+pub fn World.texts(self) -> Map<Text, Text> {
+  var texts = Map<Text, Text>()
+  texts["countries.csv"] = "country,area\nC0,A0\nC1,A0\nC2,A1\nC3,\n"
+  texts["rules.csv"] = "nationality,destination,visa,days_per_visit,limits,months_after_entry,"
+    + "months_after_exit,max_passport_years\n"
+  texts["passports.csv"] = "player,passport,nationality,issued,expires\n"
+  texts["visas.csv"] = "visa,passport,destination,from,until,entries\n"
+  texts["earlier.csv"] = "players,country,arrive,depart,passports,trip,visa\n"
+  texts["itinerary.csv"] = "players,country,arrive,depart,passports,trip\n"
+  texts["concerts.csv"] = "concert,date,country,players\n"
+
+  for (nationality, area), law in @laws {
+    visa = if law.needs_visa { "yes" } else { "no" }
+    limits = law.limits.map(((most, window)) => "{most} in {window}").join("; ")
+    texts["rules.csv"] += "N{nationality},{area_name(area)},{visa},{cell(law.per_visit)},{limits},"
+      + "{cell(law.after_entry)},{cell(law.after_exit)},{cell(law.max_years)}\n"
+  }
+
+  for owner, person in @people {
+    for at, paper in person.papers {
+      texts["passports.csv"] += "{person.name},P{owner}{at},N{paper.nationality},"
+        + "{date(paper.issued)},{date(paper.expires)}\n"
+    }
+
+    for at, permit in person.permits {
+      entries = if permit.entries is some(count) { "{count}" } else { "multiple" }
+      texts["visas.csv"] += "V{at},P{owner}{permit.passport},{area_name(permit.area)},"
+        + "{date(permit.from)},{date(permit.until)},{entries}\n"
+    }
+  }
+
+  for row in @rows.sorted_by(row => row.rank) {
+    texts[if row.is_earlier { "earlier.csv" } else { "itinerary.csv" }] += "{row.text}\n"
+  }
+
+  for gig in @gigs {
+    texts["concerts.csv"] += "{gig.name},{date(gig.day)},C{gig.country},{gig.cell}\n"
+  }
+
+  texts
+}
