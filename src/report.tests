@@ -1,7 +1,7 @@
 // Compares the report on made-up tours with a slow model.
 import ./helpers { tour_from }
-import ./model { Check, Halt, furthest, visits }
-import ./worlds { Gig, Person, World, area_name, date, random_world }
+import ./model { Check, Halt, broken_limit, days_in, furthest, halt_in_visit, law_for, visits }
+import ./worlds { Gig, Leg, Person, World, area_name, date, random_world }
 
 table wording(check: Check) -> Str {
   :no_rule           => "No rule"
@@ -24,11 +24,10 @@ fn is_at_risk(gig: Gig, person: Person, halt: Halt) -> Bool {
   false
 }
 
-fn gigs_at_risk(world: World, player: Int, halt: Halt) -> List<Text> {
+fn gigs_at_risk(world: World, player: Int, halt: Halt) -> List<Gig> {
   world.gigs
     .sorted_by(gig => gig.day)
     .filter(gig => gig.players.has(player) and is_at_risk(gig, world.people[player], halt))
-    .map(gig => gig_line(gig))
 }
 
 fn gig_line(gig: Gig) -> Text { "{date(gig.day)}  {gig.name} (C{gig.country})" }
@@ -44,17 +43,130 @@ fn check_problem(world: World, player: Int, halt: Halt, lines: [Text]) {
   expect lines[1].starts_with("Passport P{player}{person.legs[halt.entry].passport} ")
     == (Int(Check.not_issued) <= Int(halt.check) <= Int(Check.too_old))
 
-  // The days that the trips add have to come to the count in the sentence.
-  if halt.check is :long_visit | :over_limit {
-    added = lines.filter_map(line => (try line.cut_text("adds ").1).cut(' ').0.to_int()).sum()
-    expect lines[1].contains(
-      if halt.check is :long_visit { "is day {added} " } else { "makes {added} " }
-    )
+  at_risk = gigs_at_risk(world, player, halt).map(gig => gig_line(gig))
+  title: Text = if at_risk.is_empty() { "No concerts are at risk." } else { "Concerts at risk:" }
+  trips_end = lines.size - at_risk.size - 1
+  expect lines[trips_end..] == [title] + at_risk
+  expect lines[2] == "Trips that contribute:"
+  check_trips(
+    world,
+    person,
+    halt,
+    lines[1],
+    lines[3..trips_end].map(line => line.words().list().join(" ")),
+  )
+}
+
+fn trip_line(world: World, leg: Leg, share: Str = "") -> Text {
+  "{date(leg.arrive)} to {date(leg.depart)} C{leg.country} {share}{world.source(leg)} Trip {leg.row}"
+}
+
+// Each date from `first` to `last` counts for the first leg that has it.
+fn lines_with_days(world: World, legs: [Leg], first: Int, last: Int) -> List<Text> {
+  var seen = Set<Int>(), lines = List<Text>()
+  for leg in legs {
+    before = seen.size
+    for day in max(leg.arrive, first)..=min(leg.depart, last) { _ = seen.add(day) }
+    share = "adds {(seen.size - before).with_noun("day", "days")} "
+    if leg.depart >= first { lines.push(trip_line(world, leg, share)) }
   }
 
-  at_risk = gigs_at_risk(world, player, halt)
-  title: Text = if at_risk.is_empty() { "No concerts are at risk." } else { "Concerts at risk:" }
-  expect lines[lines.size - at_risk.size - 1..] == [title] + at_risk
+  lines
+}
+
+fn check_trips(world: World, person: Person, halt: Halt, sentence: Str, listed: [Text]) {
+  entry = person.legs[halt.entry]
+  so_far = person.legs[halt.entry..halt.leg + 1]
+  match halt.check {
+    :over_limit => {
+      law = law_for(world, person, entry) else panic("there's a limit")
+      (most, window) = broken_limit(person, law, entry.area(), halt.day) else panic("one is broken")
+      expect sentence.starts_with("This makes {days_in(person, entry.area(), halt.day, window)} ")
+      expect sentence.ends_with(" out of the last {window}. The limit is {most}.")
+      in_area = person.legs[..halt.leg + 1].filter(leg => leg.area() == entry.area())
+      expect listed == lines_with_days(world, in_area, halt.day - window + 1, halt.day)
+    }
+    :long_visit => {
+      expect sentence.starts_with("This is day {halt.day - entry.arrive + 1} ")
+      expect listed == lines_with_days(world, so_far, entry.arrive, halt.day)
+    }
+    :visa if sentence.ends_with("has none left.") => {
+      check_entries(world, person, halt, visa_named(sentence), listed)
+    }
+    :no_rule | :visa => expect listed == so_far.map(leg => trip_line(world, leg))
+    :not_issued | :expires | :short_after_entry | :short_after_exit | :too_old => {
+      expect listed == person.legs[halt.entry..halt.exit + 1].map(leg => trip_line(world, leg))
+    }
+  }
+}
+
+// Reads the 3 from "Visa V3 allows" or "visa V3 on".
+fn visa_named(text: Str) -> Int {
+  text.words().get(1)?.trim_prefix("V").to_int() else panic("no visa is named in {text}")
+}
+
+// Which of several visas a planned entry took is the checker's choice. But the visa has to suit
+// each entry that's listed, and there have to be just enough of them to use it up.
+fn check_entries(world: World, person: Person, halt: Halt, visa: Int, listed: [Text]) {
+  permit = person.permits[visa]
+  entries = visits(person).filter(visit => visit.0 <= halt.entry).map(visit => person.legs[visit.0])
+  taken = entries.filter(leg => listed.has(trip_line(world, leg, "takes an entry ")))
+  expect listed == taken.map(leg => trip_line(world, leg, "takes an entry "))
+  expect taken.all(leg => permit.opens(leg)) and taken.last() == person.legs[halt.entry]
+
+  recorded = entries.filter(leg => leg.visa == visa)
+  expect taken.filter(leg => leg.is_earlier) == recorded
+  allowed = permit.entries else panic("a visa with no limit can't be used up")
+  expect taken.size > allowed
+  expect taken.size == max(allowed, recorded.size) + Int(not person.legs[halt.entry].is_earlier)
+}
+
+// Makes the journey again, on just the visas that the player's line under "Cleared" names.
+fn check_cleared(world: World, person: Person, line: Str) {
+  (name, rest) = line.cut_text(", using ")
+  expect name == person.name
+
+  var named = Deque<Str>(), used = List<Int>()
+  if rest is some(list) {
+    for item in list.split_text(", ") { named.push_back(item) }
+  }
+
+  for visit in visits(person) {
+    entry = person.legs[visit.0]
+    var visa = entry.visa
+    if not entry.is_earlier and law_for(world, person, entry)?.needs_visa == true {
+      item = named.pop_front() else panic("{line} names too few visas")
+      expect item.ends_with(" on {date(entry.arrive)}")
+      visa = visa_named(item)
+    }
+
+    if visa is some(at) { used.push(at) }
+    expect halt_in_visit(world, person, visit, visa, used) is none
+  }
+
+  expect named.is_empty()
+}
+
+fn missing_rules(world: World) -> List<Text> {
+  var names = Map<Text, List<Text>>()
+  for person in world.people {
+    for (first, last) in visits(person) {
+      entry = person.legs[first]
+      if person.legs[last].is_earlier or law_for(world, person, entry) is not none { continue }
+      scope = "N{person.papers[entry.passport].nationality} passports in {area_name(entry.area())}"
+      names.get_or_insert(scope, []).push_unique(person.name)
+    }
+  }
+
+  names.map((scope, needy) => "{scope}: {needy.join("; ")}")
+}
+
+// Takes the next block, unless it should have no lines, and returns what's under its title.
+fn take_section(edit blocks: Deque<List<Text>>, title: Str, size: Int) -> List<Text> {
+  if size == 0 { return [] }
+  lines = blocks.pop_front() else []
+  expect lines.first() == "{title}:" and lines.size == size + 1
+  copy lines[1..]
 }
 
 // Returns the check that stopped each player who has an itinerary, or none if they were cleared.
@@ -65,6 +177,7 @@ fn compare_with_model(world: World) -> List<Check?> {
     blocks.push_back(block.lines().map(line => copy line.trim()))
   }
 
+  var cleared = List<Person>(), absent = Map<Gig, List<Text>>()
   for player, person in world.people {
     if person.legs.all(leg => leg.is_earlier) {
       expect blocks.pop_front() == ["{person.name}: NOT CHECKED, with no stay in itinerary.csv"]
@@ -75,10 +188,32 @@ fn compare_with_model(world: World) -> List<Check?> {
     verdicts.push(found?.check)
     if found is some(halt) {
       check_problem(world, player, halt, blocks.pop_front() else [])
+      for gig in gigs_at_risk(world, player, halt) {
+        absent.get_or_insert(gig, []).push(person.name)
+      }
+    } else {
+      cleared.push(person)
     }
   }
 
-  expect written.is_all_clear == (verdicts.count(check => check is none) == world.people.size)
+  missing = missing_rules(world)
+  expect take_section(edit blocks, "Missing rules", missing.size) == missing
+
+  at_risk = world.gigs
+    .sorted_by(gig => gig.day)
+    .filter_map(gig => "{gig_line(gig)}: {(try absent.get(gig)).join("; ")}")
+  expect take_section(edit blocks, "Concerts at risk", at_risk.size) == at_risk
+
+  for at, line in take_section(edit blocks, "Cleared", cleared.size) {
+    check_cleared(world, cleared[at], line)
+  }
+
+  unknown = verdicts.count(check => check == :no_rule)
+  totals = "{world.people.size.with_noun("player", "players")}: {cleared.size} cleared, "
+    + "{verdicts.size - cleared.size - unknown} with a problem, {unknown} unknown, "
+    + "{world.people.size - verdicts.size} not checked."
+  expect blocks.pop_front() == [totals] and blocks.is_empty()
+  expect written.is_all_clear == (cleared.size == world.people.size)
   verdicts
 }
 
