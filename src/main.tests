@@ -109,31 +109,3 @@ test "a reader that goes away ends the tool with 141" with scenarios {
     expect process.wait_for_exit(1m) == 141
   })
 }
-
-// Changes one byte of one of the example's files, or cuts the file off there.
-test "damaged input gives a report or a mistake" (file: u8, position: u16, new_byte: u8?) {
-  var texts = Map<Text, Text>()
-  for at, (name, contents) in example {
-    var damaged = copy contents
-    if at == Int(file) % example.size {
-      index = Int(position) % damaged.size
-      if new_byte is some(byte) { damaged[index] = byte } else { damaged.truncate(index) }
-    }
-
-    texts[name] = damaged.utf8_lossy()
-  }
-
-  plan = load.read_tour(load.Files {
-    countries: texts["countries.csv"],
-    rules: texts["rules.csv"],
-    passports: texts["passports.csv"],
-    visas: texts["visas.csv"],
-    earlier: texts["earlier.csv"],
-    itinerary: texts["itinerary.csv"],
-    concerts: texts["concerts.csv"],
-  }) catch _ {
-    return
-  }
-
-  expect report.write(plan).text.ends_with(" not checked.\n")
-}

@@ -91,10 +91,13 @@ pub fn Roster.players_in(self, row: Row) -> List<Size> {
     row.list("players").map(name => copy name)
   } else if words.size == 1 {
     List<Text>()
-  } else if words.size > 2 and key_of(words[1]) == "except" {
-    items(words[2..].join(" ")).map(name => copy name)
   } else {
-    fail row.bad_cell("players", "names, \"everyone\", or \"everyone except\" and names")
+    rest = words[2..].join(" ")
+    if key_of(words[1]) != "except" or items(rest).is_empty() {
+      fail row.bad_cell("players", "names, \"everyone\", or \"everyone except\" and names")
+    }
+
+    items(rest).map(name => copy name)
   }
 
   var is_named = List.filled(@members.size, false)

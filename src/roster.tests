@@ -58,7 +58,7 @@ test "a row is for some players, for everyone, or for everyone else" {
   expect passports_for("Everyone,B2") == "A1 B2 C1"
   expect passports_for("everyone except Bo; Ann Lee,") == "C1"
   expect passports_for("everyone except Bob,") == "there's no player Bob in passports.csv"
-  expect passports_for(each("everyone but Bo,", "everyone except,"))
+  expect passports_for(each("everyone but Bo,", "everyone except,", "everyone except ;,"))
     .starts_with(`"players" must be`)
 }
 

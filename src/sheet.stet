@@ -24,7 +24,8 @@ pub fn Layout.rows(self, text: Str) -> List<Row> {
 fn Layout.read_rows(self, text: Str) -> List<Row> {
   // Only the header is used to guess, since cells may hold lists with semicolons.
   header = text.lines().first_where(line => not line.is_blank()) else ""
-  var reader = csv.named_reader(text, csv.guess_separator(header))
+  separator = csv.guess_separator(header)
+  var reader = csv.named_reader(text, separator)
   reader.rename_columns(name => unicode.trim(name).lower_ascii())
   @check_header(reader.names, reader.line)
 
@@ -32,6 +33,13 @@ fn Layout.read_rows(self, text: Str) -> List<Row> {
   while reader.next() {
     var cells = Map<Text, Text>()
     for at, column in reader.names {
+      if holds_rows(reader.row[at], separator, before: at, after: reader.names.size - 1 - at) {
+        fail @mistake(
+          reader.line,
+          "a quote here joins this row to the next; remove both quotes, or put the cell on one line",
+        )
+      }
+
       cell = unicode.trim(reader.row[at])
       if cell.is_empty() or column == "note" { continue }
       if column.is_empty() {
@@ -47,6 +55,16 @@ fn Layout.read_rows(self, text: Str) -> List<Row> {
   }
 
   rows
+}
+
+// Two stray quotes in a column, such as ditto marks, make one cell of all that's between them. That
+// begins with the rest of one row, and ends with the start of another. `before` and `after` are
+// the numbers of columns on each side of the cell.
+fn holds_rows(cell: Str, separator: csv.Separator, before: Int, after: Int) -> Bool {
+  (first_line, some(_)) = cell.cut('\n') else return false
+  last_line = cell.cut_last('\n').1 else cell
+  first_line.bytes.count(byte => byte == separator) == after
+    and last_line.bytes.count(byte => byte == separator) == before
 }
 
 // An unknown column is refused, because a misspelled one would otherwise switch its rule off.

@@ -41,5 +41,12 @@ test "a wrong cell is refused" {
   expect read_all(header + "2027-01-01,2027-01-01").starts_with("line 2: ")
 }
 
+test "a cell may have several lines, unless they read as rows" {
+  header = "from,to,note\n2027-01-01,2027-01-01,"
+  expect read_all(header + "\"a, b, c\nd, e, f\"") == "2: 1 days, count -1"
+  expect read_all(header + "\"\n2027-02-01,2027-02-01,\"\n")
+    .starts_with("line 2: a quote here joins this row to the next;")
+}
+
 expect items(" Ann ;Bo Lee;") == ["Ann", "Bo Lee"]
 expect key_of("ZOË  Lee") == key_of("Zoë Lee") and key_of("Zoe Lee") != key_of("Zoë Lee")

@@ -1,0 +1,107 @@
+// Plants one mistake at a time in the files of a made-up tour. Each has to be refused, with its
+// line.
+import ./helpers { tour_from }
+import ./worlds { random_world }
+
+// Values that a cell can't have. A blank is one if the column is required.
+fn bad_values(file: Str, column: Str) -> List<Text> {
+  match column {
+    "arrive" | "depart" | "date" | "issued" | "expires" | "from" | "until" => [
+      "", "2027-02-30", "01/03/2027", "2027-3-1", "2027-03-01?",
+    ]
+    "players" => [
+      "",
+      ";",
+      "Zed",
+      "Ann; Zed",
+      "everyone except Zed",
+      "everyone except",
+      "everyone except ;",
+      "everyone but Ann",
+    ]
+    "passports" => ["P99", "P00; P99", "P00; P00"]
+    "player" | "passport" => ["", "a; b"]
+    "nationality" => ["", ";"]
+    "destination" => ["", "C0"]
+    "country" => if file is "earlier.csv" | "concerts.csv" { ["", "C9"] } else { [""] }
+    "area" | "trip" => []
+    "concert" => [""]
+    "visa" => if file == "earlier.csv" { ["V99"] } else { ["", "none"] }
+    "entries" => ["", "-1", "two", "1.5"]
+    "limits" => ["90", "90 in", "9 in 8", "90 in 180; 5", "90 in 180 5 in 10"]
+    "days_per_visit" | "months_after_entry" | "months_after_exit" | "max_passport_years" => [
+      "-1", "six", "1.5", "3 months", "99999999",
+    ]
+    else => panic("add the mistakes that \"{column}\" can have")
+  }
+}
+
+fn cells_of(line: Str) -> List<Text> { line.split(',').map(cell => copy cell) }
+
+// Puts `new_lines` in place of as many lines of a file, from position `at` on.
+fn expect_refused(texts: Map<Text, Text>, file: Str, at: Int, new_lines: [Text]) {
+  var changed = copy texts, lines = texts[file].lines().map(line => copy line)
+  for i, line in new_lines { lines[at + i] = line }
+  changed[file] = lines.join("\n")
+
+  _ = tour_from(changed) catch e {
+    expect (e.source.file, e.source.line, new_lines) == (file, at + 1, new_lines)
+    return
+  }
+
+  panic("{file} was accepted with {new_lines}")
+}
+
+test "a bad cell is refused" (seed: u64, pick: u8) {
+  texts = random_world(seed).texts()
+  for file, text in texts {
+    lines = text.lines()
+    if lines.size == 1 { continue }
+    at = 1 + Int(pick) % (lines.size - 1)
+    for position, column in cells_of(lines[0]) {
+      for value in bad_values(file, column) {
+        var cells = cells_of(lines[at])
+        cells[position] = value
+        if cells.all(cell => cell.is_empty()) { continue }  // An empty row isn't a mistake.
+        expect_refused(texts, file, at, [cells.join(",")])
+      }
+    }
+  }
+}
+
+test "a misspelled column, or a row with a cell too many or too few, is refused" (
+  seed: u64,
+  pick: u8,
+) {
+  texts = random_world(seed).texts()
+  for file, text in texts {
+    lines = text.lines()
+    for column in cells_of(lines[0]) {
+      header = cells_of(lines[0]).map(name => if name == column { "{name}x" } else { name })
+      expect_refused(texts, file, 0, [header.join(",")])
+    }
+
+    if lines.size == 1 { continue }
+    at = 1 + Int(pick) % (lines.size - 1)
+    expect_refused(texts, file, at, ["{lines[at]},x"])
+    expect_refused(texts, file, at, [copy lines[at].cut_last(',').0])
+  }
+}
+
+// Ditto marks, typed in a text editor, would make one quoted cell of the rows between them.
+test "two stray quotes can't swallow a row" (seed: u64, pick: u8) {
+  texts = random_world(seed).texts()
+  for file, text in texts {
+    lines = text.lines()
+    if lines.size < 4 { continue }
+    at = 1 + Int(pick) % (lines.size - 3)
+    for position in 0..cells_of(lines[0]).size {
+      var first = cells_of(lines[at])
+      var second = cells_of(lines[at + 1])
+      var third = cells_of(lines[at + 2])
+      (first[position], second[position], third[position]) = ("\"", "\"", "\"")
+      expect_refused(texts, file, at, [first.join(","), second.join(",")])
+      expect_refused(texts, file, at, [first.join(","), copy lines[at + 1], third.join(",")])
+    }
+  }
+}
