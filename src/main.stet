@@ -40,6 +40,11 @@ fn complain(exit_code: u8, message: Str) -> u8 {
 }
 
 fn main() -> u8 {
+  // Once the files are opened, the exit code is 0 only after a report that clears everyone.
+  claim result != 0
+    or read_files never called
+    or any report.write(_) returned written { written.is_all_clear }
+
   options = cli.read<Options>("tourcheck") catch e { return cli.report(e) }
   files = read_files(options.folder.path()) catch e { return complain(2, e.unquoted()) }
   plan = load.read_tour(files) catch e {
