@@ -71,6 +71,7 @@ pub spec fn is_spent_well(stays: [Stay], visas: [Visa], rules: Rules, spent: [Si
   spent.size <= stays.size and every at, chosen in spent {
     if must_choose(stays, rules, at) {
       is_best(visas, spent[..at], stays[at], last_day(stays, at), chosen)
+        and is_closest(visas, stays[at], chosen)
     }
   }
 }
@@ -84,6 +85,19 @@ spec fn is_best(visas: [Visa], spent: [Size?], entry: Stay, left: Int, chosen: S
         and lets_in(visas, spent, entry, held)
         and is_no_worse(visas[held], visas[other], left)
     }
+  }
+}
+
+// Even where no visa will do, there's none only if the passport has none for the area, since that's
+// what the report then says.
+spec fn is_closest(visas: [Visa], entry: Stay, chosen: Size?) -> Bool {
+  match chosen {
+    none => every visa in visas {
+      visa.passport != entry.passport.number or visa.area != entry.area
+    }
+    some(held) => held < visas.size
+      and visas[held].passport == entry.passport.number
+      and visas[held].area == entry.area
   }
 }
 
@@ -108,16 +122,7 @@ spec fn is_no_worse(chosen: Visa, other: Visa, left: Int) -> Bool {
 
 fn best_visa(visas: [Visa], spent: [Size?], entry: Stay, visit: Span) -> Size? {
   claim if visit.first == entry.days.first { is_best(visas, spent, entry, visit.last, result) }
-
-  // It's none only if the passport has no visa for the area, so the report can say so.
-  claim match result {
-    none => every visa in visas {
-      visa.passport != entry.passport.number or visa.area != entry.area
-    }
-    some(held) => held < visas.size
-      and visas[held].passport == entry.passport.number
-      and visas[held].area == entry.area
-  }
+  claim is_closest(visas, entry, result)
 
   var ranked = List<(Rank, Size)>()
   for at, visa in visas {
