@@ -69,9 +69,7 @@ fn add_earlier(edit routes: List<List<Stay>>, rows: [Row], places: Atlas, people
     has_stays(routes, rows, people, false) and keeps_stays(old routes, routes)
   }
 
-  for done, row in rows {
-    invariant has_stays(routes, rows[..done], people, false) and keeps_stays(old routes, routes)
-
+  for row in rows {
     add_row(edit routes, row, earlier_place(row, places), people, is_planned: false)
   }
 }
@@ -82,9 +80,7 @@ fn add_planned(edit routes: List<List<Stay>>, rows: [Row], edit places: Atlas, p
     has_stays(routes, rows, people, true) and keeps_stays(old routes, routes)
   }
 
-  for done, row in rows {
-    invariant has_stays(routes, rows[..done], people, true) and keeps_stays(old routes, routes)
-
+  for row in rows {
     add_row(edit routes, row, places.find_or_add(row.text("country")), people, is_planned: true)
   }
 }
@@ -134,9 +130,6 @@ fn players_on(take routes: List<List<Stay>>, members: [Member]) -> List<Player> 
 
   var players = List<Player>()
   for at, stays in take routes {
-    invariant is_roster(players, members[..at])
-      and keeps_stays((old routes)[..at], routes_of(players))
-
     member = members[at]
     route = Journey(stays, member.visas) catch e { fail conflict_mistake(member.name, e) }
     players.push(Player(member.name, route))
@@ -228,12 +221,7 @@ fn book(edit players: List<Player>, booked: [Size], concert: Concert) {
       and every at in booked { at < players.size and players[at].concerts.has(concert) }
   }
 
-  for done, at in booked {
-    invariant only_books(old players, players)
-    invariant every other in booked[..done] {
-      other < players.size and players[other].concerts.has(concert)
-    }
-
+  for at in booked {
     if not players[at].book(concert) {
       name = players[at].name
       message = "{name}'s itinerary has no stay in {concert.country} on {date_of(concert.day)}"

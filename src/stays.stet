@@ -129,8 +129,6 @@ pub fn first_conflict(stays: [Stay]) -> Conflict? {
   claim (result is none) == is_in_order(stays)
 
   for at, after in stays {
-    invariant is_in_order(stays[..at])
-
     before = stays[..at].last() else continue
     if clash(before, after) is some(reason) { return Conflict { before, after, reason } }
 

@@ -137,15 +137,7 @@ pub fn Tour.missing_rules(self) -> Map<Scope, List<Text>> {
   }
 
   var missing = Map<Scope, List<Text>>()
-  for done, player in @players {
-    invariant every scope: Scope {
-      every name: Text {
-        is_listed(missing, scope, name) == lacks_rule(@players[..done], @rules, scope, name)
-      }
-    }
-
-    player.add_missing_rules(@rules, edit missing)
-  }
+  for player in @players { player.add_missing_rules(@rules, edit missing) }
 
   missing
 }

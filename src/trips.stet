@@ -100,7 +100,6 @@ fn days_from(in_area: [Stay], first: Int, last: Day) -> List<Contribution> {
 
   var found = List<Contribution>(), uncounted = first
   for at, stay in in_area {
-    invariant stays_of(found) == in_area[..at].filter(other => other.days.last >= first)
     invariant if is_fit {
       first <= uncounted <= last + 1
         and days_of(found) == dates_there(spans_of(in_area), first, uncounted - 1)
@@ -112,7 +111,6 @@ fn days_from(in_area: [Stay], first: Int, last: Day) -> List<Contribution> {
     proof if is_fit and end >= uncounted {
       start = max(stay.days.first, uncounted)
       run_adds(spans_of(in_area), first, uncounted, start - 1, false)
-      prove spans_of(in_area)[at] == stay.days
       run_adds(spans_of(in_area), first, start, end, true)
     }
 
@@ -132,8 +130,6 @@ fn entries_like(all: [Stay], spent: [Size?], entry: Size) -> List<Contribution> 
 
   var found = List<Contribution>()
   for at in 0..entry + 1 {
-    invariant stays_of(found) == on_same_visa(all, spent, entry, at)
-
     if spent[at] == spent[entry] { found.push(Contribution { stay: all[at], share: :entry }) }
   }
 

@@ -25,13 +25,10 @@ proof fn best_choice_is_allowed(
       exit = visit_end(stays, at)
       prove exit < entry and visit_start(stays, exit) == at and stays[exit].kind is :planned
       prove is_clear(journey, rules, other, exit)
-      prove is_allowed(journey, rules, other, exit, stays[exit].days.last)
     }
 
-    prove problem.stay <= visit_end(stays, entry)
     best_choice_goes_as_far(stays, journey.visas, rules, best, other, entry, problem.day)
   } else if stays[entry].kind is :earlier(_) {
-    prove every at in 0..=entry { stays[at].kind is :earlier(_) }
     prove best[..entry + 1] == other[..entry + 1]
   }
 }

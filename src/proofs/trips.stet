@@ -49,8 +49,6 @@ proof fn filter_keeps_order(stays: [Stay], area: Text, day: Day) {
 
   if stays.last() is some(last) {
     rest = stays[..stays.size - 1]
-    prove stays == rest + [last]
-    prove have_begun_in_order(rest, last.days.first)
     filter_keeps_order(rest, area, last.days.first)
   }
 }
@@ -58,10 +56,6 @@ proof fn filter_keeps_order(stays: [Stay], area: Text, day: Day) {
 proof fn have_begun_so_far(route: Journey, problem: Problem, from: Size) {
   require is_on_route(route, problem), from <= problem.stay
   claim have_begun_in_order(route.stays[from..problem.stay + 1], problem.day)
-
-  prove every at in 0..route.stays.size {
-    every before in 0..at { route.stays[before].days.first <= route.stays[at].days.first }
-  }
 }
 
 proof fn visit_has_every_day(route: Journey, problem: Problem) {
@@ -78,5 +72,7 @@ proof fn visit_has_every_day(route: Journey, problem: Problem) {
   prove entry_of(route.stays, problem.stay) == start
   prove every i in start..=problem.stay { spans_of(so_far)[i - start] == route.stays[i].days }
   prove every day in first..=problem.day { was_there(spans_of(so_far), day) }
+
+  // The player was there on every day, so the count is the visit's length.
   run_adds(spans_of(so_far), first, first, problem.day, true)
 }

@@ -111,20 +111,14 @@ proof fn exchange_from(
 
   if not must_choose(stays, rules, from) {
     exchange_from(stays, visas, rules, best, plan, from + 1, day)
-  } else {
+  } else if from == plan.size - 1 {
+    // At the last border there's nothing to exchange, and the best visa lasts as long as the
+    // plan's.
     best_is_no_worse(stays, visas, rules, best, plan, from, day)
-    if from < plan.size - 1 {
-      exchange_keeps_working(stays, visas, rules, best, plan, from, day)
-      exchange_from(
-        stays,
-        visas,
-        rules,
-        best,
-        exchanged(visas, plan, from, best[from]),
-        from + 1,
-        day,
-      )
-    }
+  } else {
+    exchange_keeps_working(stays, visas, rules, best, plan, from, day)
+    next = exchanged(visas, plan, from, best[from])
+    exchange_from(stays, visas, rules, best, next, from + 1, day)
   }
 }
 
@@ -146,12 +140,8 @@ proof fn best_is_no_worse(
     and lets_in(visas, plan[..at], stays[at], held)
     and is_no_worse(visas[held], visas[given_up], last_day(stays, at))
 
-  prove plan[..at] == best[..at]
-
   if plan[at] is some(given_up) {
-    prove plan == plan[..at + 1] + plan[at + 1..]
     prove times_used(plan[..at], given_up) < times_used(plan, given_up)
-    prove lets_in(visas, best[..at], stays[at], given_up)
   }
 }
 
@@ -216,6 +206,4 @@ proof fn exchange_spends_no_more(visas: [Visa], plan: [Size?], at: Size, held: S
     or (visa == held
       and (visas[held].entries is none
         or times_used(exchanged(visas, plan, at, held), visa) == times_used(plan[..at], visa) + 1))
-
-  prove plan == plan[..at] + [plan[at]] + plan[at + 1..]
 }
