@@ -27,7 +27,7 @@ SPEC.md is silent on these. Each has the answer that can't clear a player wrongl
 - Of several visas that would do, a multiple-entry one is used first, and then the one that expires soonest. The report names the ones that a cleared player has to use.
 - A concert is safe if it's in a stay that the player has already finished, even on the problem's date or, across the date line, the day after.
 - Stays are put in order of date, and those with the same dates in the order of their rows.
-- Stays may share only their day of travel. A stay in another area may also begin a day before that, for flights across the date line.
+- Any two of a player's stays may share only their day of travel. A stay in another area may also begin a day before that, for flights across the date line.
 - Leaving an area one day and arriving in it the next, with no stay between, is refused, since it's unclear whether an entry was spent.
 - An earlier stay is refused if it comes after a planned one, or if neither countries.csv nor rules.csv names its country. A planned stay in such a country is unknown.
 - A concert is refused if one of its players isn't planned to be in its country on its date.

@@ -41,12 +41,27 @@ Copy example/ and edit it in a spreadsheet. Save as CSV in UTF-8, with dates wri
 
 ## What's proved, and what's tested
 Proved, for any journey once it has been read:
-- Arrival and departure days both count, and no date counts twice within an area.
-- A player is cleared only if each day of each planned stay is allowed. That means that there's a rule for the passport that began the visit, that the passport's dates meet it, and that the day is within the limit for a visit and every rolling limit. Where a visa is needed, it's in that passport, is for that area, is in date and has an entry left.
-- Moving inside an area spends no entry, and an earlier entry spends the visa that was recorded for it.
-- A problem is on the journey's first day that isn't allowed, given the visas that were chosen. Each of the player's concerts on a later date is at risk.
-- The result that sets exit code 0 is "all clear" exactly when every player is cleared.
+- **Order.** Its stays are in order of date, and no two of them clash. Each of the player's concerts is in one of their planned stays.
+- **Days.** Arrival and departure days both count, and no date counts twice within an area.
+- **Clearance.** A player is cleared exactly when they have a planned stay and no problem, and then each day of each planned stay is allowed. That means that there's a rule for the passport that began the visit, that the passport's dates meet it, and that the day is within the limit for a visit and every rolling limit. Where a visa is needed, it's in that passport, is for that area, is in date and has an entry left. Visits and months are defined for the proofs apart from the code that works them out.
+- **Entries.** None is spent by moving inside an area, or by a planned entry that needs no visa. An earlier entry spends the visa that was recorded for it.
+- **Problems.** A problem is on the first day that isn't allowed, in the order of travel, and no other choice of visas would get the player past it. The reason that's found is true, and a visa's fault is true of the visa that was chosen.
+- **Concerts.** A player's concerts at risk are exactly those from the problem's day on in its stay, and those in later stays.
+- **Trips.** For a rolling limit, the trips that contribute are the area's stays so far that reach into the window. For a visa that's used up, they're the entries so far that spent it. Otherwise they're the visit's stays so far, or all of them for a passport. The days that they add come to the count that broke the limit.
+- **Missing rules.** A player is listed under a nationality and destination exactly when one of their planned stays needs that rule and it wasn't supplied.
 
-Only tested: reading the files, deciding whether two stays are one visit, adding months to a date, choosing among several visas, the reason that's given for a problem, the trips that contribute, concerts on the problem's own date, the list of missing rules and the report's text. One test compares the report with a slow model that tries every choice of visa, on thousands of made-up tours. Another runs ninety players with 1,920 stays each.
+Proved of the command:
+- Each row of earlier.csv and itinerary.csv becomes a stay, with its dates, in the journey of each player that it's read as naming. Each row of concerts.csv becomes a concert of each of its players. No player or visa is lost once it has been read.
+- Once it has begun to read the files, it exits with 0 only if every player is cleared.
 
-Indexes and arithmetic that aren't proved are checked as the program runs.
+The proofs stop at both ends of the program. These are only tested:
+- **Reading.** Splitting a file into rows and cells, reading a cell, and refusing a mistake with its line. That includes which players, passport, country and area a row names, which visa an earlier stay is taken to have used, the rules and documents themselves, and that a journey gets no stay that isn't the player's. That rows which are out of order are accepted is only tested too.
+- **The report's text.** That includes its sentences and totals, the players listed for each concert, the visas printed under "Cleared", how the days are shared among the trips, and which of one day's several problems is given.
+
+The tests of those:
+- The report is compared with a slow model that tries every choice of visa, on thousands of made-up tours of up to four players. Each cleared journey is made again on the visas that the report names.
+- A mistake is planted in each kind of cell, and has to be refused with its line.
+- The example is damaged at every byte. Either that's refused, or the tour holds just what a second, plain reader finds in the files.
+- A script runs ninety players with 1,920 stays each.
+
+The proofs are about runs that finish. Indexes and arithmetic that aren't proved are checked as the program runs.
