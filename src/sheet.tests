@@ -48,5 +48,12 @@ test "a cell may have several lines, unless they read as rows" {
     .starts_with("line 2: a quote here joins this row to the next;")
 }
 
+test "a quote that's left open around a comma can't swallow a row" {
+  opened = "from,to,note\n2027-01-01,2027-01-01,\"Teaching"
+  hidden = "2027-02-01,2027-02-01,"
+  rest = each(", Seville\n{hidden}\"", "\n{hidden}Seville, Spain\"", "\n{hidden}\nSeville\"")
+  expect read_all(opened + rest).starts_with("line 2: a quote here joins this row to the next;")
+}
+
 expect items(" Ann ;Bo Lee;") == ["Ann", "Bo Lee"]
 expect key_of("ZOË  Lee") == key_of("Zoë Lee") and key_of("Zoe Lee") != key_of("Zoë Lee")
