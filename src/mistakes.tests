@@ -105,3 +105,27 @@ test "two stray quotes can't swallow a row" (seed: u64, pick: u8) {
     }
   }
 }
+
+type Commas = Int where 0 <= it <= 9
+
+// Whatever is typed beside them, two quotes can't make a row part of another row's cell.
+test "no row is lost between two quotes" (seed: u64, pick: u8, opening: Commas, closing: Commas) {
+  texts = random_world(seed).texts()
+  for file, text in texts {
+    lines = text.lines()
+    if lines.size < 4 { continue }
+    at = 1 + Int(pick) % (lines.size - 3)
+    for position in 0..cells_of(lines[0]).size {
+      var first = cells_of(lines[at]), second = cells_of(lines[at + 1])
+      first[position] = "\"a{", b".repeat(opening)}"
+      second[position] = "c{", d".repeat(closing)}\""
+      (opened, closed, whole) = (first.join(","), second.join(","), copy lines[at + 2])
+      expect_refused(texts, file, at, [opened, closed])
+      expect_refused(texts, file, at, [opened, whole, closed])
+
+      // Here the only row that's lost is the one in the middle of the cell.
+      (start, end) = (first[..position + 1].join(","), second[position..].join(","))
+      expect_refused(texts, file, at, [start, whole, end])
+    }
+  }
+}
