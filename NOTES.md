@@ -32,5 +32,5 @@ SPEC.md is silent on these. Each has the answer that can't clear a player wrongl
 - An earlier stay is refused if it comes after a planned one, or if neither countries.csv nor rules.csv names its country. A planned stay in such a country is unknown.
 - A concert is refused if one of its players isn't planned to be in its country on its date.
 - Passport numbers must be unique, and so must the names of one player's visas. Unknown columns and a second rule for the same nationality and destination are refused.
-- A quoted cell of several lines is refused if it could be the end of one row and the start of another, since two stray quotes would otherwise hide a row.
+- A quoted cell of several lines is refused if it has enough commas to be the end of one row and the start of another, or to hold a whole row, since two stray quotes would otherwise hide a row.
 - Only the first mistake in the files is reported, and then there's no report.

@@ -57,14 +57,16 @@ fn Layout.read_rows(self, text: Str) -> List<Row> {
   rows
 }
 
-// Two stray quotes in a column, such as ditto marks, make one cell of all that's between them. That
-// begins with the rest of one row, and ends with the start of another. `before` and `after` are
-// the numbers of columns on each side of the cell.
+// Two stray quotes, such as ditto marks, make one cell of all that's between them. That may hold
+// the rest of one row and the start of another, or a whole row. What was typed beside the quotes
+// can add separators of its own. `before` and `after` are the numbers of columns on each side of
+// the cell.
 fn holds_rows(cell: Str, separator: csv.Separator, before: Int, after: Int) -> Bool {
-  (first_line, some(_)) = cell.cut('\n') else return false
-  last_line = cell.cut_last('\n').1 else cell
-  first_line.bytes.count(byte => byte == separator) == after
-    and last_line.bytes.count(byte => byte == separator) == before
+  if not cell.has('\n') { return false }
+  counts = cell.split('\n').map(line => line.bytes.count(byte => byte == separator))
+  last = counts.size - 1
+  (counts[0] >= after and counts[last] >= before)
+    or counts[1..last].any(count => count >= before + after)
 }
 
 // An unknown column is refused, because a misspelled one would otherwise switch its rule off.

@@ -43,7 +43,8 @@ test "a wrong cell is refused" {
 
 test "a cell may have several lines, unless they read as rows" {
   header = "from,to,note\n2027-01-01,2027-01-01,"
-  expect read_all(header + "\"a, b, c\nd, e, f\"") == "2: 1 days, count -1"
+  expect read_all(header + "\"a, b, c\nd, e\nf, g\"") == "2: 1 days, count -1"
+  expect read_all(header + "\"a, b, c\nd, e, f\"").starts_with("line 2: a quote here joins")
   expect read_all(header + "\"\n2027-02-01,2027-02-01,\"\n")
     .starts_with("line 2: a quote here joins this row to the next;")
 }
