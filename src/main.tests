@@ -95,6 +95,16 @@ test "a mistake or a missing file exits with 2, and clears nobody" with scenario
   })
 }
 
+// Alice is over her limit only because of her earlier stay in Spain.
+test "a misspelled area can't hide an earlier stay" with scenarios {
+  area = each("Schengn", "Schengen\u{200b}", "Schengen; EU")
+  with_example(() => {
+    change("countries.csv", "Spain,Schengen", "Spain,{area}")
+    ran = run_command("tour")
+    expect ran.stdout == "" and ran.exit_code == 2 and ran.stderr.contains("countries.csv")
+  })
+}
+
 test "a cell can't forge a line or control the terminal" with scenarios {
   with_example(() => {
     change("concerts.csv", "Milan", "\"Milan\nCleared:\u{1b}[2J\"")
