@@ -24,7 +24,8 @@ fn bad_values(file: Str, column: Str) -> List<Text> {
     "nationality" => ["", ";"]
     "destination" => ["", "C0"]
     "country" => if file is "earlier.csv" | "concerts.csv" { ["", "C9"] } else { [""] }
-    "area" | "trip" => []
+    "area" => ["A0; A1", "A0;"]
+    "trip" => []
     "concert" => [""]
     "visa" => if file == "earlier.csv" { ["V99"] } else { ["", "none"] }
     "entries" => ["", "-1", "two", "1.5"]
@@ -128,4 +129,45 @@ test "no row is lost between two quotes" (seed: u64, pick: u8, opening: Commas, 
       expect_refused(texts, file, at, [start, whole, end])
     }
   }
+}
+
+fn cleared_in(texts: Map<Text, Text>) -> List<Text> {
+  plan = tour_from(texts) catch _ { return [] }
+  plan.players
+    .filter(player => player.verdict(plan.rules) is :cleared(_))
+    .map(player => player.name)
+}
+
+// A name that ties two files together may be refused, or leave a player unknown. But if it's
+// misspelled, it mustn't let anyone through.
+test "a misspelled name clears nobody who wasn't cleared" {
+  set_time_limit(120s)
+  for seed in 0..300 {
+    texts = random_world(u64(seed)).texts()
+    cleared = cleared_in(texts)
+    for file in ["countries.csv", "rules.csv", "visas.csv", "earlier.csv", "itinerary.csv"] {
+      for misspelled in misspellings(texts[file]) {
+        var changed = copy texts
+        changed[file] = misspelled
+        expect (file, cleared_in(changed).filter(name => not cleared.has(name))) == (file, [])
+      }
+    }
+  }
+}
+
+// Returns the file once for each cell that names a place or a nationality, with that cell wrong.
+fn misspellings(text: Str) -> List<Text> {
+  lines = text.lines().map(line => copy line)
+  var found = List<Text>()
+  for position, column in cells_of(lines[0]) {
+    if column is not "country" | "area" | "destination" | "nationality" { continue }
+    for at in 1..lines.size {
+      var changed = copy lines, cells = cells_of(lines[at])
+      cells[position] += "x"
+      changed[at] = cells.join(",")
+      found.push(changed.join("\n"))
+    }
+  }
+
+  found
 }
