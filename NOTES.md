@@ -30,6 +30,7 @@ SPEC.md is silent on these. Each has the answer that can't clear a player wrongl
 - Any two of a player's stays may share only their day of travel. A stay in another area may also begin a day before that, for flights across the date line.
 - Leaving an area one day and arriving in it the next, with no stay between, is refused, since it's unclear whether an entry was spent.
 - An earlier stay is refused if it comes after a planned one, or if neither countries.csv nor rules.csv names its country. A planned stay in such a country is unknown.
+- An earlier stay is also refused if its country's shared area is named by no other country and no rule, since that's how a misspelled area looks. A country has one area, so a list there is refused.
 - A concert is refused if one of its players isn't planned to be in its country on its date.
 - Passport numbers must be unique, and so must the names of one player's visas. Unknown columns and a second rule for the same nationality and destination are refused.
 - A quoted cell of several lines is refused if it has enough commas to be the end of one row and the start of another, or to hold a whole row, since two stray quotes would otherwise hide a row.

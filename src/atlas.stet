@@ -21,6 +21,7 @@ pub data Place { country: Text, area: Text }
 pub type Atlas {
   places: Map<Text, Place> = Map(),
   listed: Set<Text> = Set(),  // The keys of the places that countries.csv or rules.csv names.
+  mentions: Map<Text, Int> = Map(),  // How many rows of those files name each area.
   nationalities: Map<Text, Text> = Map(),
   pub readonly rules: Rules = Map(),
 }
@@ -36,6 +37,12 @@ pub fn Atlas.read(countries: Str, rules: Str) -> Atlas {
 pub fn Atlas.find_listed(self, name: Str) -> Place? {
   key = key_of(name)
   if @listed.has(key) { @places[key] } else { none }
+}
+
+// Whether the country is in a shared area that no other country and no rule names, which is how a
+// misspelled one looks.
+pub fn Atlas.is_alone_in_area(self, place: Place) -> Bool {
+  place.country != place.area and @mentions.get(place.area) == 1
 }
 
 // A name that's new becomes a country in no shared area.
@@ -60,7 +67,12 @@ pub fn Atlas.destination(edit self, row: Row) -> Text {
 
 fn Atlas.add_country(edit self, row: Row) {
   country = row.text("country")
+  if row.cell("area") is some(name) and name.has(';') {
+    fail row.bad_cell("area", "one name, with no semicolon")
+  }
+
   area = @find_or_add(row.cell("area") else country)
+  @mentions.increment(area.area)
   if area.country != area.area { fail row.mistake("{area.country} is already in {area.area}") }
 
   place = @places.get_or_insert(key_of(country), Place { country, area: area.area })
@@ -77,6 +89,7 @@ fn Atlas.add_country(edit self, row: Row) {
 
 fn Atlas.add_rule(edit self, row: Row) {
   area = @destination(row)
+  @mentions.increment(area)
   rule = read_rule(row)
   for name in row.list("nationality") {
     scope = Scope { nationality: @nationality(name), area }

@@ -39,6 +39,13 @@ test "a country is in one area, and areas don't nest" {
     == "countries.csv:5: Schengen is already an area of its own"
 }
 
+test "an area is taken as meant once a second country or a rule names it" {
+  atlas = Atlas.read(countries + "Kenya,EAC\nPeru,Andes", header + "UK,eac,no,")
+  names = ["France", "Schengen", "Thailand", "Kenya", "Peru"]
+  places = names.filter_map(name => atlas.find_listed(name))
+  expect places.map(place => atlas.is_alone_in_area(place)) == [false, false, false, false, true]
+}
+
 test "a rule that would be ignored is refused" {
   expect mistake_in("", "UK,France,no,")
     == "rules.csv:2: France is in Schengen, so the destination must be Schengen"

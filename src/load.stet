@@ -169,11 +169,20 @@ fn book_concerts(
   concerts
 }
 
-// If the country were misspelled, or left out of its area, its days would go uncounted.
+// If the country or its area were misspelled, or it were left out of its area, its days would go
+// uncounted.
 fn earlier_place(row: Row, places: Atlas) -> Place {
   name = row.text("country")
-  places.find_listed(name)
+  place = places.find_listed(name)
     else fail row.mistake("add {name} to countries.csv, with its shared area if it's in one")
+  if places.is_alone_in_area(place) {
+    fail row.mistake(
+      "{place.country} is in \"{place.area}\", which no other country and no rule names; "
+        + "check its spelling in countries.csv, or leave it blank"
+    )
+  }
+
+  place
 }
 
 // Unless the row says otherwise, an earlier stay used the visa that was valid for it.

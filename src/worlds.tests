@@ -224,6 +224,10 @@ fn cell(number: Int?) -> Text {
 pub fn World.texts(self) -> Map<Text, Text> {
   var texts = Map<Text, Text>()
   texts["countries.csv"] = "country,area\nC0,A0\nC1,A0\nC2,A1\nC3,\n"
+
+  // An earlier stay is refused in an area that only one row names.
+  if not @laws.has((0, 1)) and not @laws.has((1, 1)) { texts["countries.csv"] += "C4,A1\n" }
+
   texts["rules.csv"] = "nationality,destination,visa,days_per_visit,limits,months_after_entry,"
     + "months_after_exit,max_passport_years\n"
   texts["passports.csv"] = "player,passport,nationality,issued,expires\n"
