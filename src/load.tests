@@ -50,6 +50,14 @@ test "an earlier stay used the one visa that was valid, or the one that's named"
     == "earlier.csv:2: passport A1 has no visa V2 for Schengen on 2027-01-01"
 }
 
+test "an earlier stay can't use a visa that its visit didn't begin on" {
+  (spain, france) = ("Ann,Spain,2027-02-01,2027-02-05", "Ann,France,2027-02-05,2027-02-09")
+  expect mistake_in(earlier: "{spain},{each("V1", "none")}\n{france},V2", visas: two_visas)
+    .starts_with("earlier.csv:3: this uses a visa that Ann's visit didn't begin on")
+  expect mistake_in(earlier: "{spain},V1\n{france},{each("V1", "none")}", visas: two_visas)
+    == "no mistake"
+}
+
 test "an earlier stay in a country that isn't listed is refused, even with a visa for it" {
   visa = each("", "V,A1,Italy,2027-01-01,2027-12-31,1")
   expect mistake_in(earlier: "Ann,Italy,2027-01-01,2027-01-02,", visas: visa)
