@@ -116,6 +116,12 @@ pub spec fn is_true_cause(
 pub fn Journey.check(self, rules: Rules) -> Outcome {
   claim is_spent_fairly(@stays, rules, result.spent)
   claim is_spent_well(@stays, @visas, rules, result.spent)
+
+  // An entry that the manager says was used is never there to be used again.
+  claim every at, stay in @stays {
+    if stay.kind is :earlier(some(used)) { result.spent[visit_start(@stays, at)] == used }
+  }
+
   claim match result.problem {
     none => every at in 0..@stays.size { is_clear(self, rules, result.spent, at) }
     some(problem) => is_first_in_stay(self, rules, result.spent, problem)
