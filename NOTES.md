@@ -22,6 +22,7 @@ SPEC.md is silent on these. Each has the answer that can't clear a player wrongl
 - Months that end on a day which doesn't exist end on that month's last day, so three months after 30 November is the end of February.
 - A passport's problem is dated at the border, even if it would expire later in the visit. A visa that expires, or a limit that's passed, is a problem from the first day that it doesn't allow.
 - A visit that begins in earlier.csv and runs into the itinerary keeps its passport, visa and first day, and is checked from its first planned day.
+- An earlier stay that continues a visit is refused if it names, or is taken to have used, a visa that the visit didn't begin on, since it's unclear whether an entry was spent. `none` says that it wasn't.
 - If one day has several problems, the order is: no rule, passport, visa, length of the visit, rolling limit.
 - A missing rule is listed even if it comes after the journey's first problem.
 - Of several visas that would do, a multiple-entry one is used first, and then the one that expires soonest. The report names the ones that a cleared player has to use.

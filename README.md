@@ -44,7 +44,7 @@ Proved, for any journey once it has been read:
 - **Order.** Its stays are in order of date, and no two of them clash. Each of the player's concerts is in one of their planned stays.
 - **Days.** Arrival and departure days both count, and no date counts twice within an area.
 - **Clearance.** A player is cleared exactly when they have a planned stay and no problem, and then each day of each planned stay is allowed. That means that there's a rule for the passport that began the visit, that the passport's dates meet it, and that the day is within the limit for a visit and every rolling limit. Where a visa is needed, it's in that passport, is for that area, is in date and has an entry left. Visits and months are defined for the proofs apart from the code that works them out.
-- **Entries.** None is spent by moving inside an area, or by a planned entry that needs no visa. An earlier entry spends the visa that was recorded for it.
+- **Entries.** None is spent by moving inside an area, or by a planned entry that needs no visa. Each visa that was recorded for an earlier stay is spent by that stay's visit.
 - **Problems.** A problem is on the first day that isn't allowed, in the order of travel, and no other choice of visas would get the player past it. The reason that's found is true, and a visa's fault is true of the visa that was chosen.
 - **Concerts.** A player's concerts at risk are exactly those from the problem's day on in its stay, and those in later stays.
 - **Trips.** For a rolling limit, the trips that contribute are the area's stays so far that reach into the window. For a visa that's used up, they're the entries so far that spent it. Otherwise they're the visit's stays so far, or all of them for a passport. The days that they add come to the count that broke the limit.

@@ -5,8 +5,8 @@ import ./days { Day, DayCount, Limit, Span, is_within }
 import ./entry_rules { Rule, Rules, Scope, scope_of }
 import ./passports
 import ./stays {
-  Stay, entry_of, first_conflict, is_in_order, last_day, sort_by_date, visit_days, visit_end,
-  visit_start,
+  Stay, entry_of, first_change_of_visa, first_conflict, has_one_visa_a_visit, is_in_order, last_day,
+  sort_by_date, visit_days, visit_end, visit_start,
 }
 import ./visas {
   Spending, Visa, best_choice_goes_as_far, must_choose, cover_fault, is_covered, is_spent_fairly,
@@ -14,7 +14,7 @@ import ./visas {
 }
 
 pub type Journey { pub readonly stays: List<Stay>, pub readonly visas: List<Visa> }
-  claim is_in_order(@stays)
+  claim is_in_order(@stays) and has_one_visa_a_visit(@stays)
 
 // Puts the stays in order of date, and fails if two of them clash.
 pub fn Journey.new(take stays: List<Stay>, take visas: List<Visa>) -> Journey {
@@ -22,10 +22,12 @@ pub fn Journey.new(take stays: List<Stay>, take visas: List<Visa>) -> Journey {
     is_permutation(result.stays, old stays) and result.visas == old visas
   }
 
-  claim if is_in_order(old stays) { succeeds }
+  claim if is_in_order(old stays) and has_one_visa_a_visit(old stays) { succeeds }
 
   sort_by_date(edit stays)
+  prove if is_in_order(old stays) { stays == old stays }
   if first_conflict(stays) is some(conflict) { fail conflict }
+  if first_change_of_visa(stays) is some(conflict) { fail conflict }
   Journey { stays, visas }
 }
 

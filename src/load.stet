@@ -219,6 +219,9 @@ fn conflict_mistake(name: Str, conflict: Conflict) -> Mistake {
       + "the night is spent in {after.area}, or add a stay for where it's spent"
     :earlier_too_late =>
       "{name}'s journey has already reached {other}, so this stay belongs in itinerary.csv"
+    :change_of_visa =>
+      "this uses a visa that {name}'s visit didn't begin on in {other}; add a stay "
+        + "for where they left {after.area}, or if they didn't, write \"none\" under \"visa\""
   }
 
   Mistake { source: after.source, message }

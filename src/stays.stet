@@ -120,6 +120,7 @@ pub type Clash =
   | overlap
   | unclear_night     // The player may have stayed in the area, or may have spent an entry.
   | earlier_too_late  // It would be part of the journey, but never checked.
+  | change_of_visa    // The player may have changed visas inside the area, or left and come back.
 
 pub data Conflict { before: Stay, after: Stay, reason: Clash }
 
@@ -144,6 +145,26 @@ pub fn first_conflict(stays: [Stay]) -> Conflict? {
 
 fn is_return_during(before: Stay, after: Stay) -> Bool {
   before.area == after.area and after.days.first < before.days.last
+}
+
+// Whether each visa that's recorded for an earlier stay is the one that its visit began on.
+pub spec fn has_one_visa_a_visit(stays: [Stay]) -> Bool {
+  every at, stay in stays {
+    if stay.kind is :earlier(some(_)) { stays[visit_start(stays, at)].kind == stay.kind }
+  }
+}
+
+// Only a visit's first stay spends an entry, so another visa on a later one would go unspent.
+pub fn first_change_of_visa(stays: [Stay]) -> Conflict? {
+  claim (result is none) == has_one_visa_a_visit(stays)
+
+  for at, after in stays {
+    if after.kind is not :earlier(some(_)) { continue }
+    before = stays[entry_of(stays, at)]
+    if before.kind != after.kind { return Conflict { before, after, reason: :change_of_visa } }
+  }
+
+  none
 }
 
 // Says why one stay can't be followed by the next in order of date.

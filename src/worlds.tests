@@ -173,18 +173,34 @@ fn World.players_cell(self, players: [Int], edit rng: Rng) -> Text {
 }
 
 // Gives each player's latest leg its visa, and returns the cell that says so: a name that all of
-// them have, a blank if none of them has a choice, or else "none".
+// them have, a blank if none of them has a choice, or else "none". Nobody changes visas in the
+// middle of a visit.
 fn World.record_visas(edit self, going: [Int], edit rng: Rng) -> Text {
   valid = going.map(at => @people[at].visas_for_latest_leg())
   named = rng.choice(valid[0].filter(visa => valid.all(own => own.has(visa))))
-  is_blank = valid.all(own => own.size <= 1) and rng.below(3) > 0
-  visa: Int? = if rng.below(4) == 0 { none } else { named }
+  is_blank = valid.all(own => own.size <= 1)
+    and rng.below(3) > 0
+    and going.all(at => @people[at].may_go_on(@people[at].visas_for_latest_leg().first()))
+  is_named = rng.below(4) > 0 and going.all(at => @people[at].may_go_on(named))
+  visa: Int? = if is_named { named } else { none }
   for i, at in going {
     edit legs = @people[at].legs
     legs[legs.size - 1].visa = if is_blank { valid[i].first() } else { visa }
   }
 
   if is_blank { "" } else if visa is some(at) { "V{at}" } else { "none" }
+}
+
+// Whether NOTES.md lets the latest leg have this visa.
+fn Person.may_go_on(self, visa: Int?) -> Bool {
+  var entry = @legs.size - 1
+  while entry > 0
+      and @legs[entry - 1].area() == @legs[entry].area()
+      and @legs[entry - 1].depart == @legs[entry].arrive {
+    entry -= 1
+  }
+
+  visa is none or entry == @legs.size - 1 or @legs[entry].visa == visa
 }
 
 fn Person.visas_for_latest_leg(self) -> List<Int> {
