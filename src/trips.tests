@@ -57,6 +57,32 @@ test "each entry on a visa contributes to using it up" {
   expect shares(all, Rule { needs_visa: true }) == [(1, :entry), (10, :entry), (20, :entry)]
 }
 
+fn single_entry(name: Str, first: Day, last: Day) -> Visa {
+  Visa { name, passport: "GB1", area: "Schengen", valid: Span { first, last }, entries: 1 }
+}
+
+// Gives the first day of each trip, for a player who needs one of these visas.
+fn arrivals(all: [Stay], held: List<Visa>) -> List<Int> {
+  route = Journey(copy all, held)
+  rules = Map.of_pairs([(Scope { nationality: "GB", area: "Schengen" }, Rule { needs_visa: true })])
+  :stopped(stop) = Player("Ann", route).verdict(rules) else panic("there's a problem")
+  contributions(route, stop).map(found => Int(found.stay.days.first))
+}
+
+test "a trip that used up another of the player's visas contributes too" {
+  all = [stay_in("FR", 1, 2), stay_in("FR", 10, 12), stay_in("FR", 20, 25)]
+  expect arrivals(all, [single_entry("V", 0, 90), single_entry("W", 0, 99)]) == [1, 10, 20]
+
+  // The first trip took V, which the second could have used to leave W for the third.
+  expect arrivals(all, [single_entry("V", 0, 15), single_entry("W", 0, 99)]) == [1, 10, 20]
+
+  // Here V was of no use to any other trip.
+  expect arrivals(all, [single_entry("V", 0, 11), single_entry("W", 0, 99)]) == [10, 20]
+
+  // The last trip is left with a visa that expires, since the one before took W.
+  expect arrivals(all[1..], [single_entry("V", 15, 22), single_entry("W", 0, 99)]) == [10, 20]
+}
+
 test "the whole visit contributes to a passport's problem" {
   all = [stay_in("FR", 10, 12), stay_in("DE", 12, 14), stay_in("DE", 20, 22)]
   expect shares(all, Rule { needs_visa: false, passport: Demands { months_after_exit: 999 } })
