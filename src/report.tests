@@ -77,6 +77,7 @@ fn lines_with_days(world: World, legs: [Leg], first: Int, last: Int) -> List<Tex
 fn check_trips(world: World, person: Person, halt: Halt, sentence: Str, listed: [Text]) {
   entry = person.legs[halt.entry]
   so_far = person.legs[halt.entry..halt.leg + 1]
+  if halt.check is :visa { check_blame(world, person, halt, listed) }
   match halt.check {
     :over_limit => {
       law = law_for(world, person, entry) else panic("there's a limit")
@@ -97,6 +98,27 @@ fn check_trips(world: World, person: Person, halt: Halt, sentence: Str, listed: 
     :not_issued | :expires | :short_after_entry | :short_after_exit | :too_old => {
       expect listed == person.legs[halt.entry..halt.exit + 1].map(leg => trip_line(world, leg))
     }
+  }
+}
+
+// The visits that are listed bring about a visa's problem by themselves, whichever visas are used.
+// And canceling any one of them gets past it, unless earlier.csv has overspent a visa.
+fn check_blame(world: World, person: Person, halt: Halt, listed: [Text]) {
+  all = visits(person)
+  blamed = all.filter(visit => {
+    visit.0 < halt.entry and listed.any(line => line.ends_with(" Trip {person.legs[visit.0].row}"))
+  })
+
+  stopped = (halt.entry, halt.exit)
+  expect furthest(world, person, blamed + [stopped], []) == halt
+
+  for at, permit in person.permits {
+    recorded = all.count(visit => person.legs[visit.0].visa == at)
+    if permit.entries is some(allowed) and recorded > allowed { return }
+  }
+
+  for canceled in blamed {
+    expect furthest(world, person, all.filter(visit => visit != canceled), []) != halt
   }
 }
 
