@@ -61,6 +61,21 @@ test "one unknown destination is enough to exit with 1" with scenarios {
   })
 }
 
+test "a trip that took another of the player's visas is listed with it" with scenarios {
+  with_example(() => {
+    change("visas.csv", "DEU-305", "ITA-9,CN201,Schengen,2027-03-09,2027-03-11,1\nDEU-305")
+    expected = """
+      Chen Wei: PROBLEM on 2027-03-12 in Italy (Schengen)
+        Visa ITA-9 expires on 2027-03-11, before leaving Schengen on 2027-03-13.
+        Trips that contribute:
+          2027-01-08 to 2027-01-11  Italy   takes an entry of FRA-771  earlier.csv:4    Audition
+          2027-03-01 to 2027-03-04  France  takes an entry of FRA-771  itinerary.csv:2  Spring tour
+          2027-03-10 to 2027-03-13  Italy                              itinerary.csv:5  Spring tour
+      """
+    expect run_command("tour").stdout.contains(expected)
+  })
+}
+
 test "a player with no itinerary isn't cleared" with scenarios {
   with_example(() => {
     mend_everything()

@@ -58,7 +58,9 @@ fn stop_lines(player: Player, stop: Stop) -> List<Text> {
   problem = stop.problem
   label = if problem.cause is :no_rule(_) { "UNKNOWN" } else { "PROBLEM" }
   place = place_name(player.journey.stays[problem.stay])
-  trip_rows = contributions(player.journey, stop).map(found => trip_cells(found))
+  found = contributions(player.journey, stop)
+  has_shares = found.any(trip => trip.share is not :part_of_visit)
+  trip_rows = found.map(trip => trip_cells(trip, has_shares))
   concert_rows = stop.at_risk.map(concert => concert_name(concert))
 
   var details: List<Text> = [explain.sentence(player.journey, problem)]
@@ -81,13 +83,15 @@ fn place_name(stay: Stay) -> Text {
   if stay.country == stay.area { stay.country } else { "{stay.country} ({stay.area})" }
 }
 
-fn trip_cells(found: Contribution) -> List<Text> {
+// `has_shares` says whether the table has a column for what each trip takes.
+fn trip_cells(found: Contribution, has_shares: Bool) -> List<Text> {
   stay = found.stay
   var cells: List<Text> = ["{date_of(stay.days.first)} to {date_of(stay.days.last)}", stay.country]
   match found.share {
     :days(count) => cells.push("adds {count.with_noun("day", "days")}")
     :entry => cells.push("takes an entry")
-    :part_of_visit => {}
+    :entry_of(visa) => cells.push("takes an entry of {visa}")
+    :part_of_visit => if has_shares { cells.push("") }
   }
 
   cells.push("{stay.source.file}:{stay.source.line}")

@@ -1,7 +1,7 @@
 // Compares the report on made-up tours with a slow model.
 import ./helpers { tour_from }
 import ./model { Check, Halt, broken_limit, days_in, furthest, halt_in_visit, law_for, visits }
-import ./worlds { Gig, Leg, Person, World, area_name, date, random_world }
+import ./worlds { Gig, Leg, Person, World, area_name, date, random_world, short_of_visas }
 
 table wording(check: Check) -> Str {
   :no_rule           => "No rule"
@@ -92,7 +92,15 @@ fn check_trips(world: World, person: Person, halt: Halt, sentence: Str, listed: 
       expect listed == lines_with_days(world, so_far, entry.arrive, halt.day)
     }
     :visa if sentence.ends_with("has none left.") => {
-      check_entries(world, person, halt, visa_named(sentence), listed)
+      others = listed.filter(line => line.contains(" takes an entry of "))
+      own = listed.filter(line => not others.has(line))
+      check_entries(world, person, halt, visa_named(sentence), own)
+      check_other_entries(world, person, halt, others)
+    }
+    :visa if sentence.contains(" expires on ") => {
+      entries = listed.size - so_far.size
+      expect listed[entries..] == so_far.map(leg => trip_line(world, leg))
+      check_other_entries(world, person, halt, listed[..entries])
     }
     :no_rule | :visa => expect listed == so_far.map(leg => trip_line(world, leg))
     :not_issued | :expires | :short_after_entry | :short_after_exit | :too_old => {
@@ -141,6 +149,26 @@ fn check_entries(world: World, person: Person, halt: Halt, visa: Int, listed: [T
   allowed = permit.entries else panic("a visa with no limit can't be used up")
   expect taken.size > allowed
   expect taken.size == max(allowed, recorded.size) + Int(not person.legs[halt.entry].is_earlier)
+}
+
+// Each line is an entry before the problem's, and each visa that they name is used up by them.
+fn check_other_entries(world: World, person: Person, halt: Halt, listed: [Text]) {
+  var lines = List<Text>(), taken = Map<Int, Int>()
+  for (first, _) in visits(person).filter(visit => visit.0 < halt.entry) {
+    leg = person.legs[first]
+    for at, permit in person.permits {
+      line = trip_line(world, leg, "takes an entry of V{at} ")
+      if not listed.has(line) { continue }
+      expect permit.opens(leg) and (not leg.is_earlier or leg.visa == at)
+      lines.push(line)
+      taken.increment(at)
+    }
+  }
+
+  expect listed == lines
+  for at, count in taken {
+    expect person.permits[at].entries is some(allowed) and count >= allowed
+  }
 }
 
 // Makes the journey again, on just the visas that the player's line under "Cleared" names.
@@ -246,6 +274,18 @@ test "the made-up tours often reach each verdict" {
   checks = List.filled_by(3000, seed => compare_with_model(random_world(u64(seed)))).flatten()
   expect checks.count(check => check is none) >= 100
   for verdict in Check.all { expect checks.count(check => check == verdict) >= 100 }
+}
+
+test "the report agrees with the model when trips compete for visas" {
+  set_time_limit(120s)
+  var competing = 0
+  for seed in 0..3000 {
+    world = short_of_visas(u64(seed))
+    _ = compare_with_model(world)
+    competing += Int(write(tour_from(world.texts())).text.contains(" takes an entry of "))
+  }
+
+  expect competing >= 100
 }
 
 fn crosses_date_line(person: Person) -> Bool {

@@ -3,13 +3,13 @@ part proofs/trips
 
 import ./days { Day, Span, dates_there, was_there }
 import ./journey { Journey, Problem }
-import ./stays { Stay, entry_of, exit_of, visit_end, visit_start }
+import ./stays { Stay, entry_of, exit_of, last_day, visit_days, visit_end, visit_start }
 import ./tour { Stop }
 
 pub data Contribution { stay: Stay, share: Share }
 
 // `days` counts a date that two stays share for the first of them, so the shares add up.
-pub type Share = days(Int) | entry | part_of_visit
+pub type Share = days(Int) | entry | entry_of(visa: Text) | part_of_visit
 
 spec fn stays_of(found: [Contribution]) -> [Stay] { found.map(each_one => each_one.stay) }
 
@@ -26,11 +26,8 @@ spec fn in_area_so_far(route: Journey, at: Size) -> [Stay] {
   route.stays[..at + 1].filter(stay => stay.area == route.stays[at].area)
 }
 
-// Those of the first `count` stays that spent the same visa as `entry`.
-spec fn on_same_visa(all: [Stay], spent: [Size?], entry: Size, count: Int) -> [Stay] {
-  stay = all.get(count - 1) else return []
-  before = on_same_visa(all, spent, entry, count - 1)
-  if spent.get(count - 1) == spent.get(entry) { before + [stay] } else { before }
+spec fn stays_at(all: [Stay], positions: [Size]) -> [Stay] {
+  positions.filter_map(at => all.get(at))
 }
 
 pub fn contributions(route: Journey, stop: Stop) -> List<Contribution> {
@@ -47,8 +44,14 @@ pub fn contributions(route: Journey, stop: Stop) -> List<Contribution> {
       }
       :long_visit(_) => stays_of(result) == route.stays[start..at + 1]
         and days_of(result) == day - route.stays[start].days.first + 1
-      :visa(:used_up(_)) =>
-        stays_of(result) == on_same_visa(route.stays, stop.spent, start, start + 1)
+      :visa(:used_up(_)) => {
+        spec rivals = rival_entries(route, stop.spent, start, route.stays[start].days.first)
+        stays_of(result) == stays_at(route.stays, rivals + [start])
+      }
+      :visa(:expires(_)) => {
+        spec rivals = rival_entries(route, stop.spent, start, day)
+        stays_of(result) == stays_at(route.stays, rivals) + route.stays[start..at + 1]
+      }
       :passport(_) => stays_of(result) == route.stays[start..visit_end(route.stays, start) + 1]
       :no_rule(_) | :visa(_) => stays_of(result) == route.stays[start..at + 1]
     }
@@ -76,10 +79,17 @@ pub fn contributions(route: Journey, stop: Stop) -> List<Contribution> {
       proof if is_on_route(route, problem) { visit_has_every_day(route, problem) }
       days_from(so_far, so_far[0].days.first, problem.day)
     }
-    :visa(:used_up(_)) => entries_like(route.stays, stop.spent, entry)
+    :visa(:used_up(_)) => {
+      rivals = rival_entries(route, stop.spent, entry, route.stays[entry].days.first)
+      entries_at(route, stop.spent, entry, rivals + [entry])
+    }
+    :visa(:expires(_)) => {
+      rivals = rival_entries(route, stop.spent, entry, problem.day)
+      entries_at(route, stop.spent, entry, rivals) + whole(so_far)
+    }
     // A passport has to last until the visit's end, so the stays to come matter too.
     :passport(_) => whole(route.stays[entry..exit_of(route.stays, entry) + 1])
-    :no_rule(_) | :visa(:missing | :not_valid(_) | :expires(_)) => whole(so_far)
+    :no_rule(_) | :visa(:missing | :not_valid(_)) => whole(so_far)
   }
 }
 
@@ -123,17 +133,84 @@ fn days_from(in_area: [Stay], first: Int, last: Day) -> List<Contribution> {
   found
 }
 
-// Returns the entries, up to this one, that were made on the same visa.
-fn entries_like(all: [Stay], spent: [Size?], entry: Size) -> List<Contribution> {
-  require entry < all.size and entry < spent.size
-  claim stays_of(result) == on_same_visa(all, spent, entry, entry + 1)
+// Whether the visit that begins at `at` could have been made on this visa until `day`, if it had an
+// entry left. An earlier visit has no choice.
+spec fn would_suit(route: Journey, spent: [Size?], at: Size, held: Size, day: Int) -> Bool {
+  route.stays.get(at) is some(arrival)
+    and route.visas.get(held) is some(visa)
+    and visa.passport == arrival.passport.number
+    and visa.area == arrival.area
+    and visa.valid.first <= arrival.days.first <= visa.valid.last
+    and day <= visa.valid.last
+    and (arrival.kind is :planned or (at < spent.size and spent[at] == held))
+}
 
-  var found = List<Contribution>()
-  for at in 0..entry + 1 {
-    if spent[at] == spent[entry] { found.push(Contribution { stay: all[at], share: :entry }) }
+// Whether the entry at `at` spent a visa that would suit `entry` until `day`, or that would suit
+// the whole visit of one of the `rivals` after it.
+spec fn is_rival(
+  route: Journey,
+  spent: [Size?],
+  entry: Size,
+  day: Int,
+  rivals: [Size],
+  at: Int,
+) -> Bool {
+  0 <= at < min(entry, spent.size)
+    and spent[at] is some(held)
+    and (would_suit(route, spent, entry, held, day) or any later in rivals {
+      later > at and would_suit(route, spent, later, held, last_day(route.stays, later))
+    })
+}
+
+// Returns the positions of the entries that left this one with no visa that lasts until `day`. Each
+// took such a visa, or else took the one that a later of them could have used instead.
+fn rival_entries(route: Journey, spent: [Size?], entry: Size, day: Day) -> List<Size> {
+  require entry < route.stays.size and entry < spent.size
+  claim every i, at in result { at < entry and (i == 0 or result[i - 1] < at) }
+  claim every at in 0..entry {
+    result.has(at) == is_rival(route, spent, entry, day, result, at)
   }
 
-  found
+  var rivals = List<Size>()
+  for at in reverse 0..entry {
+    invariant every i, later in rivals { at <= later < entry and (i == 0 or rivals[i - 1] < later) }
+    invariant every done in at..entry {
+      rivals.has(done) == is_rival(route, spent, entry, day, rivals, done)
+    }
+
+    held = spent[at] else continue
+    if could_use(route, spent, entry, held, day) or rivals.any(later => {
+      could_use(route, spent, later, held, visit_days(route.stays, later).last)
+    }) {
+      rivals.insert(0, at)
+    }
+  }
+
+  rivals
+}
+
+fn could_use(route: Journey, spent: [Size?], at: Size, held: Size, day: Day) -> Bool {
+  (arrival, visa) = (route.stays[at], route.visas[held])
+  visa.is_for(arrival)
+    and visa.valid.has(arrival.days.first)
+    and day <= visa.valid.last
+    and (arrival.kind is :planned or spent[at] == held)
+}
+
+// Names each visa that isn't the one which `entry` was to use.
+fn entries_at(
+  route: Journey,
+  spent: [Size?],
+  entry: Size,
+  positions: [Size],
+) -> List<Contribution> {
+  claim stays_of(result) == stays_at(route.stays, positions)
+
+  positions.map(at => {
+    held = spent[at] else panic("an entry that contributes has spent a visa")
+    share: Share = if spent[entry] == held { :entry } else { :entry_of(route.visas[held].name) }
+    Contribution { stay: route.stays[at], share }
+  })
 }
 
 fn whole(visit: [Stay]) -> List<Contribution> {

@@ -78,6 +78,41 @@ pub fn random_world(seed: u64) -> World {
   world
 }
 
+// A tour on which only a visa can stop anyone, and each passport has a few single entries to spend.
+pub fn short_of_visas(seed: u64) -> World {
+  var world = random_world(seed), rng = random.new(seed)
+  for _, edit law in world.laws {
+    law = Law {
+      needs_visa: true,
+      per_visit: none,
+      limits: [],
+      after_entry: none,
+      after_exit: none,
+      max_years: none,
+    }
+  }
+
+  for edit person in world.people {
+    // The new visas begin too late to have been used by an earlier stay.
+    first = person.legs.first_where(leg => not leg.is_earlier)?.arrive else continue
+    from = max(first, (person.legs.last_where(leg => leg.is_earlier)?.arrive else 0) + 1)
+    for passport, edit paper in person.papers {
+      (paper.issued, paper.expires) = (from - 999, from + 999)
+      for area in [0, 0, 1, 1, 2, 2] {
+        person.permits.push(Permit {
+          passport,
+          area,
+          from,
+          until: from + rng.below(30),
+          entries: 1,
+        })
+      }
+    }
+  }
+
+  world
+}
+
 fn sometimes(edit rng: Rng, one_in: Int, low: Int, high: Int) -> Int? {
   if rng.below(one_in) == 0 { rng.between(low, high) } else { none }
 }
