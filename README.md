@@ -52,7 +52,7 @@ Proved, for any journey once it has been read:
 
 Proved of the command:
 - Each row of earlier.csv and itinerary.csv becomes a stay, with its dates, in the journey of each player that it's read as naming. Each row of concerts.csv becomes a concert of each of its players. No player or visa is lost once it has been read.
-- Once it has begun to read the files, it exits with 0 only after making a report that clears every player.
+- Once it has begun to read the files, it exits with 0 only after making a report that clears every player, of the tour that it read from them. It doesn't exit with 0 if writing to standard output failed. That what it writes is the report's text is only tested.
 
 The proofs stop at both ends of the program. These are only tested:
 - **Reading.** Splitting a file into rows and cells, reading a cell, and refusing a mistake with its line. That includes which players, passport, country and area a row names, which visa an earlier stay is taken to have used, the rules and documents themselves, and that a journey gets no stay that isn't the player's. That rows which are out of order are accepted is only tested too.

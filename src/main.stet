@@ -45,6 +45,11 @@ fn main() -> u8 {
     or read_files never called
     or any report.write(_) returned written { written.is_all_clear }
 
+  // That report is of the files as they were read, and a failure to print it can't exit with 0.
+  claim before load.read_tour(given) { read_files returned given }
+  claim before report.write(checked) { load.read_tour returned checked }
+  claim result != 0 or read_files never called or io.with_stdout returned _
+
   options = cli.read<Options>("tourcheck") catch e { return cli.report(e) }
   files = read_files(options.folder.path()) catch e { return complain(2, e.unquoted()) }
   plan = load.read_tour(files) catch e {
