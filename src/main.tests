@@ -76,6 +76,13 @@ test "a trip that took another of the player's visas is listed with it" with sce
   })
 }
 
+test "concerts that share a name are each at risk for their own players" with scenarios {
+  with_example(() => {
+    change("concerts.csv", "Paris", "Milan")
+    expect run_command("tour").stdout.contains("\n  2027-03-02  Milan (France): Ben Okafor\n")
+  })
+}
+
 test "a player with no itinerary isn't cleared" with scenarios {
   with_example(() => {
     mend_everything()
