@@ -1,7 +1,13 @@
 # Notes
 
 ## Open questions
-SPEC.md is silent on these. Each has the answer that can't clear a player wrongly.
+SPEC.md is silent on these. As they stand, the first four can give a wrong report if the files are written carelessly.
+- Should a flight across the date line be marked on its row? Today any one-day overlap between two areas is taken for one. So France 1 to 5 March with Switzerland 4 to 5 March is accepted, and no entry is spent on coming back for a concert in Paris on the 5th. And a one-day stop next to a real flight is refused, or put in the wrong order: Japan 1 to 5, Korea 5 to 5 and US 4 to 5 has Korea last, so a problem there doesn't put the US concerts at risk. A mark would settle both, but add a column.
+- Where is a player between two stays? Outside every area. So France 1 to 5 March and Spain 7 to 10 March are two visits, and the 6th isn't counted. Refusing gaps would make the manager list every stay at home.
+- Should an earlier stay be refused if no rule names its area? It isn't, unless it's in a shared area that only one row names. So a blank area for Spain, or the same misspelling on two rows, leaves those days out of Schengen's count. Refusing would need a rule for every holiday.
+- Should a cell of several lines always be refused? It's accepted unless it has the commas of a row, so two stray quotes can still hide a row that's also short of cells. Refusing would rule out notes of several lines.
+
+Each of the rest has the answer that can't clear a player wrongly.
 - Do days on a second passport count toward a rolling limit? They do, even if that passport has no limit there, since the days belong to the person.
 - Is a player free to enter their own country? Only if a rule says so. Otherwise it's unknown, like any other destination.
 - Must a visa last the whole visit, or only be valid at the border? The whole visit, and it has to be one visa.
@@ -25,10 +31,10 @@ SPEC.md is silent on these. Each has the answer that can't clear a player wrongl
 - An earlier stay that continues a visit is refused if it names, or is taken to have used, a visa that the visit didn't begin on, since it's unclear whether an entry was spent. `none` says that it wasn't.
 - If one day has several problems, the order is: no rule, passport, visa, length of the visit, rolling limit.
 - A missing rule is listed even if it comes after the journey's first problem.
-- Of several visas that would do, a multiple-entry one is used first, and then the one that expires soonest. The report names the ones that a cleared player has to use.
+- Of several visas that would do, a multiple-entry one is used first, and then the one that expires soonest. The report names the ones that a cleared player has to use. If none is valid on arrival, it names the one that expires last.
 - A concert is safe if it's in a stay that the player has already finished, even on the problem's date or, across the date line, the day after.
 - Stays are put in order of date, and those with the same dates in the order of their rows.
-- Any two of a player's stays may share only their day of travel. A stay in another area may also begin a day before that, for flights across the date line.
+- Any two of a player's stays may share only their day of travel. A stay in another area may also begin a day before that, for flights across the date line, if it neither begins nor ends before the stay that it follows.
 - Leaving an area one day and arriving in it the next, with no stay between, is refused, since it's unclear whether an entry was spent.
 - An earlier stay is refused if it comes after a planned one, or if neither countries.csv nor rules.csv names its country. A planned stay in such a country is unknown.
 - An earlier stay is also refused if its country's shared area is named by no other country and no rule, since that's how a misspelled area looks. A country has one area, so a list there is refused.

@@ -19,7 +19,7 @@ The report begins:
         2027-03-09  Belgrade (Serbia)
         2027-03-12  Milan (Italy)
 
-It ends with the rules that are missing, the players at risk for each concert, and who is cleared. The exit code is 0 if everyone is cleared, 1 if someone isn't, 2 if a file is missing or has a mistake, and 3 if the report couldn't be written.
+It ends with the rules that are missing, the players at risk for each concert, and who is cleared. The exit code is 0 if everyone is cleared, 1 if someone isn't, 2 if a file is missing or has a mistake, and 3 if the report couldn't be written, or 141 if the pipe that it went to was closed.
 
 ## The files
 Copy example/ and edit it in a spreadsheet. Save as CSV in UTF-8, with dates written as 2027-03-31. All seven files have to be there, even if one has only its header. Columns in *italics* may be blank or left out, and any file may have a `note` column. Case doesn't matter in names, and a list in a cell has semicolons between its items.
@@ -35,8 +35,9 @@ Copy example/ and edit it in a spreadsheet. Save as CSV in UTF-8, with dates wri
 | concerts.csv | a concert | concert, date, country, players |
 
 - **Rules.** `visa` is `yes` or `no`. `limits` lists rolling limits, as in `90 in 180; 180 in 365`. The months are how long the passport must stay valid after entering or leaving, and on entry it must be younger than `max_passport_years`.
-- **Players** is `Ann Lee; Bo Chan`, `everyone` or `everyone except Ann Lee; Bo Chan`. For each of a row's players who has several passports, list the one that they use under `passports`.
-- **Visits.** Stays in one area are one visit if each begins on the day that the last ended. A visit spends one visa entry, and is checked against the passport of its first stay. List every country that's entered on the way, or its border isn't checked.
+- **Players** is `Ann Lee; Bo Chan`, `everyone` or `everyone except Ann Lee; Bo Chan`. For each of a row's players who has several passports, list the one that they use under `passports`. Rows of passports.csv with the same name are one player, so give namesakes different names.
+- **Visits.** Stays in one area are one visit if each begins on the day that the last ended. A visit spends one visa entry, and is checked against the passport of its first stay. List every country that's entered on the way, or its border isn't checked. Days that no stay covers are taken to be spent outside every area. For a side trip, end the main stay and begin it again afterward.
+- **The date line.** A flight east may land the day before it left. Write a stop on the way with both of those dates, and put such stops in the order of travel.
 - **Visas.** `entries` is the number that the visa was issued with, or `multiple`, so put every trip that used one in earlier.csv. An earlier stay is taken to have used the visa that was valid on arrival. If there were several, or it used none, write the visa's name or `none` under `visa`.
 
 ## What's proved, and what's tested
@@ -59,8 +60,8 @@ The proofs stop at both ends of the program. These are only tested:
 - **The report's text.** That includes its sentences and totals, the players listed for each concert, the visas printed under "Cleared", how the days are shared among the trips, and which of one day's several problems is given.
 
 The tests of those:
-- The report is compared with a slow model that tries every choice of visa, on thousands of made-up tours of up to four players. Each cleared journey is made again on the visas that the report names.
-- A mistake is planted in each kind of cell, and has to be refused with its line.
+- The report is compared with a slow model that tries every choice of visa, on thousands of made-up tours of up to four players. Each cleared journey is made again on the visas that the report names. The trips that are listed for a visa's problem have to bring it about by themselves.
+- A mistake is planted in each kind of cell, and has to be refused with its line. A misspelled place or nationality mustn't clear anyone.
 - The example is damaged at every byte. Either that's refused, or the tour holds just what a second, plain reader finds in the files.
 - A script runs ninety players with 1,920 stays each.
 

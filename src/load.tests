@@ -81,6 +81,16 @@ test "a flight across the date line can't hide an overlap in one area" {
   expect mistake_in(there + "Ann,Spain,2027-03-05,2027-03-09") == "no mistake"
 }
 
+test "a stop on either side of the date line is written with both dates" {
+  (start, end) = ("Ann,Australia,2027-03-01,2027-03-05", "Ann,Mexico,2027-03-04,2027-03-09")
+  stops = "Ann,NZ,2027-03-04,2027-03-05\nAnn,US,2027-03-04,2027-03-05"
+  expect tour_of("{start}\n{stops}\n{end}").players[0].journey.stays.map(stay => stay.country)
+    == ["Australia", "NZ", "US", "Mexico"]
+
+  one_day = each("Ann,NZ,2027-03-05,2027-03-05", "Ann,US,2027-03-04,2027-03-04")
+  expect mistake_in("{start}\n{one_day}\n{end}").starts_with("itinerary.csv:3: Ann is still in")
+}
+
 test "a concert has to be on the itinerary of each of its players" {
   france = "Ann,France,2027-03-05,2027-03-09"
   expect mistake_in(france, concerts: "Paris,2027-03-06,France,everyone")

@@ -22,8 +22,8 @@ pub fn Visa.is_for(self, entry: Stay) -> Bool {
   @passport == entry.passport.number and @area == entry.area
 }
 
-// Follows the player across each border. Where no visa will do, it names the closest, so that
-// `cover_fault` can say what's wrong with it.
+// Follows the player across each border. Where no visa will do, it still names one for the area, so
+// that `cover_fault` can say what's wrong with it.
 pub fn spend_entries(stays: [Stay], visas: [Visa], rules: Rules) -> Spending {
   claim is_spent_fairly(stays, rules, result) and is_spent_well(stays, visas, rules, result)
 
