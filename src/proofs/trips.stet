@@ -71,7 +71,6 @@ proof fn visit_has_every_day(route: Journey, problem: Problem) {
   have_begun_so_far(route, problem, start)
   prove entry_of(route.stays, problem.stay) == start
   prove every i in start..=problem.stay { spans_of(so_far)[i - start] == route.stays[i].days }
-  prove every day in first..=problem.day { was_there(spans_of(so_far), day) }
 
   // The player was there on every day, so the count is the visit's length.
   run_adds(spans_of(so_far), first, first, problem.day, true)
