@@ -48,7 +48,7 @@ Proved, for any journey once it has been read:
 - **Entries.** None is spent by moving inside an area, or by a planned entry that needs no visa. Each visa that was recorded for an earlier stay is spent by that stay's visit.
 - **Problems.** A problem is on the first day that isn't allowed, in the order of travel, and no other choice of visas would get the player past it. The reason that's found is true, and a visa's fault is true of the visa that was chosen.
 - **Concerts.** A player's concerts at risk are exactly those from the problem's day on in its stay, and those in later stays.
-- **Trips.** For a rolling limit, the trips that contribute are the area's stays so far that reach into the window. For a visa that's used up or expires, they include each entry that spent a visa which would have got the player past the problem's border or day, or which a later of those entries could have used instead. The rest are the entry itself for a visa that's used up, all the visit's stays for a passport, and otherwise its stays so far. The days that they add come to the count that broke the limit.
+- **Trips.** For a rolling limit, the trips that contribute are the area's stays so far that reach into the window. For a visa that's used up, they're this entry, each one before it that spent a visa which it could have used, and each that took a visa which one of those could have used instead. For a visa that expires, they're the visit's stays so far, and the same chain of entries for the visas that last longer. Otherwise they're the visit's stays so far, or all of them for a passport. The days that they add come to the count that broke the limit.
 - **Missing rules.** A player is listed under a nationality and destination exactly when one of their planned stays needs that rule and it wasn't supplied.
 
 Proved of the command:
