@@ -1,17 +1,10 @@
 # Notes
 
 ## Open questions
-SPEC.md is silent on these. As they stand, the first four can give a wrong report if the files are written carelessly.
+SPEC.md is silent on these. As they stand, they can give a wrong report if the files are written carelessly.
 - Should a flight across the date line be marked on its row? Today any one-day overlap between two areas is taken for one. So France 1 to 5 March with Switzerland 4 to 5 March is accepted, and no entry is spent on coming back for a concert in Paris on the 5th. And a one-day stop next to a real flight is refused, or put in the wrong order: Japan 1 to 5, Korea 5 to 5 and US 4 to 5 has Korea last, so a problem there doesn't put the US concerts at risk. A mark would settle both, but add a column.
-- Where is a player between two stays? Outside every area. So France 1 to 5 March and Spain 7 to 10 March are two visits, and the 6th isn't counted. Refusing gaps would make the manager list every stay at home.
 - Should an earlier stay be refused if no rule names its area? It isn't, unless it's in a shared area that only one row names. So a blank area for Spain, or the same misspelling on two rows, leaves those days out of Schengen's count. Refusing would need a rule for every holiday.
 - Should a cell of several lines always be refused? It's accepted unless it has the commas of a row, so two stray quotes can still hide a row that's also short of cells. Refusing would rule out notes of several lines.
-
-Each of the rest has the answer that can't clear a player wrongly.
-- Do days on a second passport count toward a rolling limit? They do, even if that passport has no limit there, since the days belong to the person.
-- Is a player free to enter their own country? Only if a rule says so. Otherwise it's unknown, like any other destination.
-- Must a visa last the whole visit, or only be valid at the border? The whole visit, and it has to be one visa.
-- Can a country in a shared area have a rule or a visa of its own? No. That's refused, so that it's never ignored.
 
 ## Rules that must always hold
 1. Arrival and departure days both count, but no date counts twice within one area.
@@ -24,6 +17,11 @@ Each of the rest has the answer that can't clear a player wrongly.
 
 ## Other rules
 - A player has one journey, which is all of their rows in itinerary.csv. A player with none is "not checked", which isn't cleared.
+- Days between two stays are spent outside every area. So France 1 to 5 March and Spain 7 to 10 March are two visits, and the 6th isn't counted.
+- Days on a second passport count toward a rolling limit, even if that passport has no limit there.
+- A player's own country needs a rule. Without one it's unknown, like any other destination.
+- One visa must last the whole visit.
+- A country in a shared area has no rule or visa of its own, so one that names it is refused.
 - Passports and visas are valid on both their first and last dates. A passport must last the whole visit, even if the rule asks for no extra months.
 - Months that end on a day which doesn't exist end on that month's last day, so three months after 30 November is the end of February.
 - A passport's problem is dated at the border, even if it would expire later in the visit. A visa that expires, or a limit that's passed, is a problem from the first day that it doesn't allow.
