@@ -30,8 +30,8 @@ Copy example/ and edit it in a spreadsheet. Save as CSV in UTF-8, with dates wri
 | rules.csv | the rule for some nationalities in a country or area | nationality, destination, visa, *limits*, *days_per_visit*, *months_after_entry*, *months_after_exit*, *max_passport_years* |
 | passports.csv | one of a player's passports | player, passport, nationality, issued, expires |
 | visas.csv | a visa in a passport | visa, passport, destination, from, until, entries |
-| earlier.csv | a stay before the journey, which is counted but not checked | players, country, arrive, depart, *passports*, *visa*, *trip* |
-| itinerary.csv | a stay on the journey, including a private one | players, country, arrive, depart, *passports*, *trip* |
+| earlier.csv | a stay before the journey, which is counted but not checked | players, country, arrive, depart, *passports*, *visa*, *trip*, *date_line* |
+| itinerary.csv | a stay on the journey, including a private one | players, country, arrive, depart, *passports*, *trip*, *date_line* |
 | concerts.csv | a concert | concert, date, country, players |
 
 - **Rules.** `visa` is `yes` or `no`. `limits` lists rolling limits, as in `90 in 180; 180 in 365`. The months are how long the passport must stay valid after entering or leaving, and on entry it must be younger than `max_passport_years`.

@@ -102,12 +102,7 @@ fn Atlas.add_rule(edit self, row: Row) {
 }
 
 fn read_rule(row: Row) -> Rule {
-  needs_visa = match key_of(row.text("visa")) {
-    "yes" => true
-    "no" => false
-    else => fail row.bad_cell("visa", "yes or no")
-  }
-
+  needs_visa = row.is_yes("visa")
   limits = items(row.cell("limits") else "").map(item => {
     parse_limit(item)
       else fail row.bad_cell("limits", "days in a window that can hold them, such as \"90 in 180\"")

@@ -11,13 +11,13 @@ import ./tour { Concert, Player, Tour }
 pub const itinerary_file = Layout {
   file: "itinerary.csv",
   required: ["players", "country", "arrive", "depart"],
-  optional: ["passports", "trip"],
+  optional: ["passports", "trip", "date_line"],
 }
 
 pub const earlier_file = Layout {
   file: "earlier.csv",
   required: ["players", "country", "arrive", "depart"],
-  optional: ["passports", "trip", "visa"],
+  optional: ["passports", "trip", "visa", "date_line"],
 }
 
 pub const concerts_file = Layout {
@@ -99,6 +99,7 @@ fn add_row(
   }
 
   span = row.span("arrive", "depart")
+  is_across_date_line = is_marked(row)
   travelers = people.travelers_in(row)
   for done, (at, passport) in travelers {
     invariant has_row(routes, row, travelers[..done], is_planned)
@@ -109,6 +110,7 @@ fn add_row(
       country: place.country,
       area: place.area,
       days: span,
+      is_across_date_line,
       passport,
       trip: row.cell("trip"),
       source: row.source,
@@ -120,6 +122,10 @@ fn add_row(
 
     routes[at].push(stay)
   }
+}
+
+fn is_marked(row: Row) -> Bool {
+  row.cell("date_line") is not none and row.is_yes("date_line")
 }
 
 fn players_on(take routes: List<List<Stay>>, members: [Member]) -> List<Player> {
@@ -244,13 +250,15 @@ fn book(edit players: List<Player>, booked: [Size], concert: Concert) {
 
 // The rest is the terms that the claims above are stated in.
 
-// Whether the stay has the row's line and dates, and this passport.
+// Whether the stay has the row's line, dates and mark, and this passport.
 spec fn is_from(stay: Stay, row: Row, passport: Passport, is_planned: Bool) -> Bool {
   stay.source == row.source
     and (stay.kind is :planned) == is_planned
     and stay.passport == passport
     and row.span("arrive", "depart") returns span
     and stay.days == span
+    and is_marked(row) returns mark
+    and stay.is_across_date_line == mark
 }
 
 // Whether each row is a stay on the route of each of its players. `routes` is in the roster's

@@ -1,8 +1,8 @@
 const two_visas = "V1,A1,Schengen,2027-01-01,2027-12-31,1\nV2,A1,Schengen,2027-02-01,2027-12-31,1"
 
 // Each argument has the rows of its file, without the header.
-fn tour_of(itinerary: Str = "", earlier: Str = "", concerts: Str = "", visas: Str = "") -> Tour {
-  read_tour(Files {
+fn files_of(itinerary: Str = "", earlier: Str = "", concerts: Str = "", visas: Str = "") -> Files {
+  Files {
     countries: "country,area\nFrance,Schengen\nSpain,Schengen",
     rules: "nationality,destination,visa\nUK,Japan,no",
     passports: "player,passport,nationality,issued,expires\nAnn,A1,UK,2020-01-01,2030-01-01\n"
@@ -11,15 +11,27 @@ fn tour_of(itinerary: Str = "", earlier: Str = "", concerts: Str = "", visas: St
     earlier: "players,country,arrive,depart,visa\n{earlier}",
     itinerary: "players,country,arrive,depart\n{itinerary}",
     concerts: "concert,date,country,players\n{concerts}",
-  })
+  }
+}
+
+// The rows of both files end with "date_line".
+fn marked_files(itinerary: Str = "", earlier: Str = "") -> Files {
+  header = "players,country,arrive,depart,date_line"
+  Files { ..files_of(), itinerary: "{header}\n{itinerary}", earlier: "{header}\n{earlier}" }
+}
+
+fn tour_of(itinerary: Str = "", earlier: Str = "", concerts: Str = "", visas: Str = "") -> Tour {
+  read_tour(files_of(itinerary, earlier, concerts, visas))
+}
+
+fn refusal_of(files: Files) -> Text {
+  _ = read_tour(files) catch e { return "{e.source.file}:{e.source.line}: {e.message}" }
+
+  "no mistake"
 }
 
 fn mistake_in(itinerary: Str = "", earlier: Str = "", concerts: Str = "", visas: Str = "") -> Text {
-  _ = tour_of(itinerary, earlier, concerts, visas) catch e {
-    return "{e.source.file}:{e.source.line}: {e.message}"
-  }
-
-  "no mistake"
+  refusal_of(files_of(itinerary, earlier, concerts, visas))
 }
 
 test "each player gets their own stays and concerts, in order of date" {
@@ -72,6 +84,20 @@ test "stays that clash are refused" {
     .starts_with("itinerary.csv:3: Bo leaves France (itinerary.csv:2) the day before this;")
   expect mistake_in(france, earlier: "Bo,Japan,2027-04-01,2027-04-02,")
     .starts_with("earlier.csv:2: Bo's journey has already reached France (itinerary.csv:2)")
+}
+
+test "a stay is marked by yes, isn't by no or a blank, and is refused for anything else" {
+  is_planned = each(true, false)
+  for cell in ["yes", " YES", "No", "", "east", "y"] {
+    row = "Ann,Japan,2027-03-01,2027-03-05,{cell}"
+    files = if is_planned { marked_files(row) } else { marked_files(earlier: row) }
+    if cell is "east" | "y" {
+      expect refusal_of(files).ends_with(":2: \"date_line\" must be yes or no, not \"{cell}\"")
+    } else {
+      stay = read_tour(files).players[0].journey.stays[0]
+      expect stay.is_across_date_line == (cell is "yes" | " YES")
+    }
+  }
 }
 
 test "a flight across the date line can't hide an overlap in one area" {

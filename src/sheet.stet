@@ -104,6 +104,14 @@ pub fn Row.text(self, column: Str) -> Str {
   @cell(column) else fail @mistake("\"{column}\" is blank")
 }
 
+pub fn Row.is_yes(self, column: Str) -> Bool {
+  match key_of(@text(column)) {
+    "yes" => true
+    "no" => false
+    else => fail @bad_cell(column, "yes or no")
+  }
+}
+
 pub fn Row.day(self, column: Str) -> Day {
   date = time.Date.parse(@text(column)) else fail @bad_cell(column, "a date such as 2027-03-31")
   date.day_number()

@@ -14,6 +14,7 @@ pub data Stay {
   country: Text,
   area: Text,  // A country that's in no shared area is an area by itself.
   days: Span,
+  is_across_date_line: Bool = false,  // It's marked as reached by flying east across the line.
   passport: Passport,
   trip: Text?,
   source: Source,
