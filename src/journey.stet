@@ -5,8 +5,8 @@ import ./days { Day, DayCount, Limit, Span, is_within }
 import ./entry_rules { Rule, Rules, Scope, scope_of }
 import ./passports
 import ./stays {
-  Stay, entry_of, first_change_of_visa, first_conflict, has_one_visa_a_visit, is_in_order, last_day,
-  sort_by_date, visit_days, visit_end, visit_start,
+  Stay, are_overlaps_marked, entry_of, first_change_of_visa, first_conflict, follows_rows,
+  has_one_visa_a_visit, is_in_order, last_day, sort_by_date, visit_days, visit_end, visit_start,
 }
 import ./visas {
   Spending, Visa, best_choice_goes_as_far, must_choose, cover_fault, is_covered, is_spent_fairly,
@@ -16,13 +16,21 @@ import ./visas {
 pub type Journey { pub readonly stays: List<Stay>, pub readonly visas: List<Visa> }
   claim is_in_order(@stays) and has_one_visa_a_visit(@stays)
 
+  // A side trip can't pass for a flight across the date line, and hide the way back.
+  claim are_overlaps_marked(@stays)
+
 // Puts the stays in order of date, and fails if two of them clash.
 pub fn Journey.new(take stays: List<Stay>, take visas: List<Visa>) -> Journey {
   claim if succeeds {
     is_permutation(result.stays, old stays) and result.visas == old visas
   }
 
-  claim if is_in_order(old stays) and has_one_visa_a_visit(old stays) { succeeds }
+  claim if succeeds { follows_rows(result.stays, old stays) }
+
+  // A journey that's written in the order of travel is followed in that order, whatever its dates.
+  claim if is_in_order(old stays) and has_one_visa_a_visit(old stays) {
+    succeeds and result.stays == old stays
+  }
 
   sort_by_date(edit stays)
   prove if is_in_order(old stays) { stays == old stays }

@@ -25,6 +25,7 @@ fn bad_values(file: Str, column: Str) -> List<Text> {
     "destination" => ["", "C0"]
     "country" => if file is "earlier.csv" | "concerts.csv" { ["", "C9"] } else { [""] }
     "area" => ["A0; A1", "A0;"]
+    "date_line" => ["east", "y", "true", "1"]
     "trip" => []
     "concert" => [""]
     "visa" => if file == "earlier.csv" { ["V99"] } else { ["", "none"] }

@@ -288,9 +288,12 @@ test "the report agrees with the model when trips compete for visas" {
   expect competing >= 100
 }
 
-fn crosses_date_line(person: Person) -> Bool {
-  for at in 1..person.legs.size {
-    if person.legs[at].arrive < person.legs[at - 1].depart { return true }
+// Whether anyone has a leg, and one straight after it, that pass the test.
+fn has_step(world: World, passes: fn(Leg, Leg) -> Bool) -> Bool {
+  for person in world.people {
+    for at in 1..person.legs.size {
+      if passes(person.legs[at - 1], person.legs[at]) { return true }
+    }
   }
 
   false
@@ -302,7 +305,9 @@ fn spends_unnamed_visa(world: World, person: Person) -> Bool {
 
 test "the made-up tours often have each awkward kind of row" {
   drawn = List.filled_by(500, seed => random_world(u64(seed)))
-  expect drawn.count(world => world.people.any(person => crosses_date_line(person))) >= 50
+  expect drawn.count(world => has_step(world, (from, to) => to.arrive < from.depart)) >= 50
+  expect drawn.count(world => has_step(world, (from, to) => to.arrive < from.arrive)) >= 50
+  expect drawn.count(world => has_step(world, (from, to) => to.depart < from.depart)) >= 50
   expect drawn.count(world => world.people.any(person => spends_unnamed_visa(world, person))) >= 50
   expect drawn.count(world => world.texts()["itinerary.csv"].contains("everyone except")) >= 50
   expect drawn.count(world => not world.rows.map(row => row.rank).is_sorted()) >= 50

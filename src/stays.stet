@@ -96,17 +96,52 @@ pub spec fn is_sorted_by_arrival(stays: [Stay]) -> Bool {
 // Whether one stay can come anywhere after another. They may share the day of travel, and in
 // different areas also the day before it, for a flight across the date line.
 pub spec fn may_follow(before: Stay, after: Stay) -> Bool {
-  before.days.first <= after.days.first
-    and before.days.last <= after.days.last
-    and before.days.last - after.days.first <= Int(before.area != after.area)
+  before.days.last - after.days.first <= Int(before.area != after.area)
     and (before.kind is :earlier(_) or after.kind is :planned)
 }
 
-// Whether the stays are in order of date, and no two of them clash.
+// What's also asked of a stay that comes straight after another.
+pub spec fn may_be_next(before: Stay, after: Stay) -> Bool {
+  (after.is_across_date_line or before.days.last <= after.days.first)
+    and (after.area != before.area or after.days.first != before.days.last + 1)
+}
+
+// Whether the stays can be traveled in this order, with no two of them clashing.
 pub spec fn is_in_order(stays: [Stay]) -> Bool {
   every at in 1..stays.size {
-    (stays[at].area != stays[at - 1].area or stays[at].days.first != stays[at - 1].days.last + 1)
+    may_be_next(stays[at - 1], stays[at])
       and every before in 0..at { may_follow(stays[before], stays[at]) }
+  }
+}
+
+// Whether each stay that begins before a previous one ends has a marked flight to explain it, which
+// comes between them and lands on the day that the stay begins.
+pub spec fn are_overlaps_marked(stays: [Stay]) -> Bool {
+  every at, stay in stays {
+    every before in 0..at {
+      if stay.days.first < stays[before].days.last {
+        any flight in before + 1..=at {
+          stays[flight].is_across_date_line and stays[flight].days.first == stay.days.first
+        }
+      }
+    }
+  }
+}
+
+pub spec fn is_near_flight(stay: Stay, flight: Stay) -> Bool {
+  flight.is_across_date_line and 0 <= stay.days.first - flight.days.first <= 1
+}
+
+// Whether the stays around each marked flight are in the order that they have in `rows`.
+pub spec fn follows_rows(stays: [Stay], rows: [Stay]) -> Bool {
+  every at, stay in stays {
+    every before in 0..at {
+      every flight in rows {
+        if is_near_flight(stays[before], flight) and is_near_flight(stay, flight) {
+          appears_before(rows, stays[before], stay)
+        }
+      }
+    }
   }
 }
 

@@ -24,6 +24,7 @@ pub data Leg {
   arrive: Int,
   depart: Int,
   is_earlier: Bool,
+  is_marked: Bool,
   passport: Int = 0,
   visa: Int? = none,
 }
@@ -32,7 +33,7 @@ pub data Leg {
 pub data Person { name: Text, papers: List<Paper>, permits: List<Permit>, legs: List<Leg> = [] }
 
 // A line of earlier.csv or itinerary.csv. Each file's lines are in order of `rank`.
-pub data Row { is_earlier: Bool, text: Text, rank: Int }
+pub data Row { is_earlier: Bool, text: Text, rank: Int = 0 }
 
 pub data Gig { name: Text, day: Int, country: Int, players: List<Int>, cell: Text }
 
@@ -74,6 +75,7 @@ pub fn random_world(seed: u64) -> World {
     world.add_row(start, is_earlier: at < earlier_count, edit rng)
   }
 
+  world.scramble_rows()
   rng.shuffle(edit world.gigs)
   world
 }
@@ -163,7 +165,9 @@ fn World.add_row(edit self, start: Int, is_earlier: Bool, edit rng: Rng) {
   gap = rng.choice([-1, -1, 0, 0, 0, 0, 0, 1, 2, 4, 7]) else 0
   arrive = (@people[leader].legs.last()?.depart else start) + gap
   depart = arrive + rng.below(6)
-  leg = Leg { row: @rows.size, country: max(rng.below(5) - 1, 0), arrive, depart, is_earlier }
+  country = max(rng.below(5) - 1, 0)
+  is_marked = gap < 0 or rng.below(8) == 0
+  leg = Leg { row: @rows.size, country, arrive, depart, is_earlier, is_marked }
   var going = List<Int>(), numbers = List<Text>()
   for at, edit person in @people {
     if (at != leader and rng.below(4) == 0) or not person.has_room_for(leg) { continue }
@@ -175,22 +179,33 @@ fn World.add_row(edit self, start: Int, is_earlier: Bool, edit rng: Rng) {
 
   if going.is_empty() { return }
   var text = "{@players_cell(going, edit rng)},C{leg.country},{date(arrive)},{date(depart)},"
-    + "{numbers.join("; ")},Trip {leg.row}"
+    + "{if is_marked { "yes" } else { "" }},{numbers.join("; ")},Trip {leg.row}"
   if is_earlier {
     text += ",{@record_visas(going, edit rng)}"
   } else {
     @add_gigs(leg, going, edit rng)
   }
 
-  // The rank scrambles the dates, but rows with the same dates have to keep their order.
-  @rows.push(Row { is_earlier, text, rank: (arrive * 37 + depart * 59) % 101 })
+  @rows.push(Row { is_earlier, text })
+}
+
+// Rows have to keep their order if they have the same dates, or are around the same marked flight.
+fn World.scramble_rows(edit self) {
+  legs = @people.flat_map(person => person.legs)
+  landings = Set.of(legs.filter(leg => leg.is_marked).map(leg => leg.arrive))
+  for leg in legs {
+    var first = leg.arrive
+    while landings.has(first - 1) { first -= 1 }
+    last = if landings.has(first) { first } else { leg.depart }
+    @rows[leg.row].rank = (first * 37 + last * 59) % 101
+  }
 }
 
 // Whether NOTES.md lets this leg come next.
 fn Person.has_room_for(self, leg: Leg) -> Bool {
   last = @legs.last() else return true
   if last.area() == leg.area() and leg.arrive == last.depart + 1 { return false }
-  leg.arrive >= last.arrive and leg.depart >= last.depart and @legs.all(other => {
+  (leg.is_marked or leg.arrive >= last.depart) and @legs.all(other => {
     leg.arrive >= other.depart or (leg.arrive == other.depart - 1 and other.area() != leg.area())
   })
 }
@@ -283,8 +298,8 @@ pub fn World.texts(self) -> Map<Text, Text> {
     + "months_after_exit,max_passport_years\n"
   texts["passports.csv"] = "player,passport,nationality,issued,expires\n"
   texts["visas.csv"] = "visa,passport,destination,from,until,entries\n"
-  texts["earlier.csv"] = "players,country,arrive,depart,passports,trip,visa\n"
-  texts["itinerary.csv"] = "players,country,arrive,depart,passports,trip\n"
+  texts["earlier.csv"] = "players,country,arrive,depart,date_line,passports,trip,visa\n"
+  texts["itinerary.csv"] = "players,country,arrive,depart,date_line,passports,trip\n"
   texts["concerts.csv"] = "concert,date,country,players\n"
 
   for (nationality, area), law in @laws {
