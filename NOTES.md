@@ -2,7 +2,6 @@
 
 ## Open questions
 SPEC.md is silent on these. As they stand, they can give a wrong report if the files are written carelessly.
-- Should a flight across the date line be marked on its row? Today any one-day overlap between two areas is taken for one. So France 1 to 5 March with Switzerland 4 to 5 March is accepted, and no entry is spent on coming back for a concert in Paris on the 5th. And a one-day stop next to a real flight is refused, or put in the wrong order: Japan 1 to 5, Korea 5 to 5 and US 4 to 5 has Korea last, so a problem there doesn't put the US concerts at risk. A mark would settle both, but add a column.
 - Should an earlier stay be refused if no rule names its area? It isn't, unless it's in a shared area that only one row names. So a blank area for Spain, or the same misspelling on two rows, leaves those days out of Schengen's count. Refusing would need a rule for every holiday.
 - Should a cell of several lines always be refused? It's accepted unless it has the commas of a row, so two stray quotes can still hide a row that's also short of cells. Refusing would rule out notes of several lines.
 
@@ -12,8 +11,9 @@ SPEC.md is silent on these. As they stand, they can give a wrong report if the f
 3. A stay is checked against the passport that was used to enter, and only against the visas in that passport.
 4. Nobody is cleared on a visa that's out of date or out of entries. Entering an area spends one entry, and moving inside it spends none.
 5. A nationality and destination with no supplied rule are marked unknown and never cleared.
-6. The problem that's reported is real and is the journey's first, and every concert of the player's from then on is named as at risk.
+6. The problem that's reported is real and is the journey's first, and every concert that the player would reach after it is named as at risk, whatever the calendar says.
 7. A mistake in the files is refused, with its line, and is never guessed at or skipped.
+8. Stays that overlap by more than the day of travel are accepted only where a date-line flight is marked.
 
 ## Other rules
 - A player has one journey, which is all of their rows in itinerary.csv. A player with none is "not checked", which isn't cleared.
@@ -31,8 +31,8 @@ SPEC.md is silent on these. As they stand, they can give a wrong report if the f
 - A missing rule is listed even if it comes after the journey's first problem.
 - Of several visas that would do, a multiple-entry one is used first, and then the one that expires soonest. The report names the ones that a cleared player has to use. If none is valid on arrival, it names the one that expires last.
 - A concert is safe if it's in a stay that the player has already finished, even on the problem's date or, across the date line, the day after.
-- Stays are put in order of date, and those with the same dates in the order of their rows.
-- Any two of a player's stays may share only their day of travel. A stay in another area may also begin a day before that, for flights across the date line, if it neither begins nor ends before the stay that it follows.
+- Stays are put in order of date, and those with the same dates in the order of their rows. But a player's stays that begin on the arrival date of a marked stay of theirs, or the day after, are in the order of their rows, earlier.csv first. Marked stays that arrive on days in a row make one such group, and other groups are in order of date.
+- Only a marked stay may begin before the one just before it ends, and it needn't. No stay may begin more than a day before any previous stay ends, or before a previous stay in its own area ends. Each is refused as an overlap, and an unmarked one of one day between two areas is told of `date_line` and of side trips.
 - Leaving an area one day and arriving in it the next, with no stay between, is refused, since it's unclear whether an entry was spent.
 - An earlier stay is refused if it comes after a planned one, or if neither countries.csv nor rules.csv names its country. A planned stay in such a country is unknown.
 - An earlier stay is also refused if its country's shared area is named by no other country and no rule, since that's how a misspelled area looks. A country has one area, so a list there is refused.

@@ -37,26 +37,26 @@ Copy example/ and edit it in a spreadsheet. Save as CSV in UTF-8, with dates wri
 - **Rules.** `visa` is `yes` or `no`. `limits` lists rolling limits, as in `90 in 180; 180 in 365`. The months are how long the passport must stay valid after entering or leaving, and on entry it must be younger than `max_passport_years`.
 - **Players** is `Ann Lee; Bo Chan`, `everyone` or `everyone except Ann Lee; Bo Chan`. For each of a row's players who has several passports, list the one that they use under `passports`. Rows of passports.csv with the same name are one player, so give namesakes different names.
 - **Visits.** Stays in one area are one visit if each begins on the day that the last ended. A visit spends one visa entry, and is checked against the passport of its first stay. List every country that's entered on the way, or its border isn't checked. Days that no stay covers are taken to be spent outside every area. For a side trip, end the main stay and begin it again afterward.
-- **The date line.** A flight east may land the day before it left. Write a stop on the way with both of those dates, and put such stops in the order of travel.
+- **The date line.** A flight east may land the day before it left. Write `yes` under `date_line` for the stay that it reaches, and `no` or a blank for any other. Give each stop its local dates. Rows that begin on the day that the flight lands, or the day after, have to be in the order of travel: Korea 5 to 5 March, then USA 4 to 4 March with `yes`, then Canada 4 to 9 March. The mark is taken on trust, so never use it for a side trip.
 - **Visas.** `entries` is the number that the visa was issued with, or `multiple`, so put every trip that used one in earlier.csv. An earlier stay is taken to have used the visa that was valid on arrival. If there were several, or it used none, write the visa's name or `none` under `visa`.
 
 ## What's proved, and what's tested
 Proved, for any journey once it has been read:
-- **Order.** Its stays are in order of date, and no two of them clash. Each of the player's concerts is in one of their planned stays.
+- **Order.** A stay begins before a previous one ends only by one day, in another area, and on the date on which a marked flight between them lands. The stays that begin on that date or the next aren't reordered. Stays that come in the order of travel, and don't clash, are accepted and kept in that order. Each of the player's concerts is in one of their planned stays.
 - **Days.** Arrival and departure days both count, and no date counts twice within an area.
 - **Clearance.** A player is cleared exactly when they have a planned stay and no problem, and then each day of each planned stay is allowed. That means that there's a rule for the passport that began the visit, that the passport's dates meet it, and that the day is within the limit for a visit and every rolling limit. Where a visa is needed, it's in that passport, is for that area, is in date and has an entry left. Visits and months are defined for the proofs apart from the code that works them out.
 - **Entries.** None is spent by moving inside an area, or by a planned entry that needs no visa. Each visa that was recorded for an earlier stay is spent by that stay's visit.
 - **Problems.** A problem is on the first day that isn't allowed, in the order of travel, and no other choice of visas would get the player past it. The reason that's found is true, and a visa's fault is true of the visa that was chosen.
-- **Concerts.** A player's concerts at risk are exactly those from the problem's day on in its stay, and those in later stays.
+- **Concerts.** A player's concerts at risk are exactly those from the problem's day on in its stay, and those in later stays, whatever their dates.
 - **Trips.** For a rolling limit, the trips that contribute are the area's stays so far that reach into the window. For a visa that's used up, they're this entry, each one before it that spent a visa which it could have used, and each that took a visa which one of those could have used instead. For a visa that expires, they're the visit's stays so far, and the same chain of entries for the visas that last longer. Otherwise they're the visit's stays so far, or all of them for a passport. The days that they add come to the count that broke the limit.
 - **Missing rules.** A player is listed under a nationality and destination exactly when one of their planned stays needs that rule and it wasn't supplied.
 
 Proved of the command:
-- Each row of earlier.csv and itinerary.csv becomes a stay, with its dates, in the journey of each player that it's read as naming. Each row of concerts.csv becomes a concert of each of its players. No player or visa is lost once it has been read.
+- Each row of earlier.csv and itinerary.csv becomes a stay, with its dates and its date-line mark, in the journey of each player that it's read as naming. Each row of concerts.csv becomes a concert of each of its players. No player or visa is lost once it has been read.
 - Once it has begun to read the files, it exits with 0 only after making a report that clears every player, of the tour that it read from them. It doesn't exit with 0 if writing to standard output failed. That what it writes is the report's text is only tested.
 
 The proofs stop at both ends of the program. These are only tested:
-- **Reading.** Splitting a file into rows and cells, reading a cell, and refusing a mistake with its line. That includes which players, passport, country and area a row names, which visa an earlier stay is taken to have used, the rules and documents themselves, and that a journey gets no stay that isn't the player's. That rows which are out of order are accepted is only tested too.
+- **Reading.** Splitting a file into rows and cells, reading a cell, and refusing a mistake with its line. That includes which players, passport, country and area a row names, which visa an earlier stay is taken to have used, the rules and documents themselves, and that a journey gets no stay that isn't the player's. It's only tested too that stays reach a journey in the order of their rows, earlier.csv first, and that rows away from a marked flight are accepted out of order.
 - **The report's text.** That includes its sentences and totals, the players listed for each concert, the visas printed under "Cleared", how the days are shared among the trips, and which of one day's several problems is given.
 
 The tests of those:

@@ -32,6 +32,11 @@ pub fn earlier_in(country: Str, first: Day, last: Day, visa: Size? = none) -> St
   Stay { ..stay_in(country, first, last), kind: :earlier(visa) }
 }
 
+// A planned stay that's reached by flying east across the date line.
+pub fn marked_in(country: Str, first: Day, last: Day) -> Stay {
+  Stay { ..stay_in(country, first, last), is_across_date_line: true }
+}
+
 // `texts` has the text of each file, by its name.
 pub fn tour_from(texts: Map<Text, Text>) -> Tour {
   load.read_tour(load.Files {

@@ -6,7 +6,7 @@ import ./entry_rules { Rule, Rules, Scope, scope_of }
 import ./passports
 import ./stays {
   Stay, are_overlaps_marked, entry_of, first_change_of_visa, first_conflict, follows_rows,
-  has_one_visa_a_visit, is_in_order, last_day, sort_by_date, visit_days, visit_end, visit_start,
+  has_one_visa_a_visit, is_in_order, last_day, sort_for_travel, visit_days, visit_end, visit_start,
 }
 import ./visas {
   Spending, Visa, best_choice_goes_as_far, must_choose, cover_fault, is_covered, is_spent_fairly,
@@ -19,7 +19,8 @@ pub type Journey { pub readonly stays: List<Stay>, pub readonly visas: List<Visa
   // A side trip can't pass for a flight across the date line, and hide the way back.
   claim are_overlaps_marked(@stays)
 
-// Puts the stays in order of date, and fails if two of them clash.
+// Takes the stays in the order of their rows, and puts them in the order of travel. It fails if two
+// of them clash.
 pub fn Journey.new(take stays: List<Stay>, take visas: List<Visa>) -> Journey {
   claim if succeeds {
     is_permutation(result.stays, old stays) and result.visas == old visas
@@ -32,8 +33,7 @@ pub fn Journey.new(take stays: List<Stay>, take visas: List<Visa>) -> Journey {
     succeeds and result.stays == old stays
   }
 
-  sort_by_date(edit stays)
-  prove if is_in_order(old stays) { stays == old stays }
+  sort_for_travel(edit stays)
   if first_conflict(stays) is some(conflict) { fail conflict }
   if first_change_of_visa(stays) is some(conflict) { fail conflict }
   Journey { stays, visas }

@@ -219,8 +219,11 @@ fn visa_used(row: Row, member: Member, stay: Stay) -> Size? {
 fn conflict_mistake(name: Str, conflict: Conflict) -> Mistake {
   Conflict { before, after, reason } = conflict
   other = "{before.country} ({before.source.file}:{before.source.line})"
+  overlap = "{name} is still in {other} until {date_of(before.days.last)}"
   message = match reason {
-    :overlap => "{name} is still in {other} until {date_of(before.days.last)}"
+    :overlap => overlap
+    :unmarked_overlap => "{overlap}; for a flight east across the date line, write \"yes\" under "
+      + "\"date_line\", or for a side trip, split the stay in {before.country} around it"
     :unclear_night => "{name} leaves {other} the day before this; make the dates meet if "
       + "the night is spent in {after.area}, or add a stay for where it's spent"
     :earlier_too_late =>

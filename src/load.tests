@@ -101,20 +101,33 @@ test "a stay is marked by yes, isn't by no or a blank, and is refused for anythi
 }
 
 test "a flight across the date line can't hide an overlap in one area" {
-  there = "Ann,France,2027-03-01,2027-03-05\nAnn,Japan,2027-03-04,2027-03-05\n"
-  expect mistake_in(there + "Ann,Spain,2027-03-04,2027-03-09")
+  there = "Ann,France,2027-03-01,2027-03-05,\nAnn,Japan,2027-03-04,2027-03-05,yes\n"
+  expect refusal_of(marked_files(there + "Ann,Spain,2027-03-04,2027-03-09,yes"))
     == "itinerary.csv:4: Ann is still in France (itinerary.csv:2) until 2027-03-05"
-  expect mistake_in(there + "Ann,Spain,2027-03-05,2027-03-09") == "no mistake"
+  expect refusal_of(marked_files(there + "Ann,Spain,2027-03-05,2027-03-09,")) == "no mistake"
 }
 
-test "a stop on either side of the date line is written with both dates" {
-  (start, end) = ("Ann,Australia,2027-03-01,2027-03-05", "Ann,Mexico,2027-03-04,2027-03-09")
-  stops = "Ann,NZ,2027-03-04,2027-03-05\nAnn,US,2027-03-04,2027-03-05"
-  expect tour_of("{start}\n{stops}\n{end}").players[0].journey.stays.map(stay => stay.country)
-    == ["Australia", "NZ", "US", "Mexico"]
+fn anns_route(files: Files) -> List<Text> {
+  read_tour(files).players[0].journey.stays.map(stay => stay.country)
+}
 
-  one_day = each("Ann,NZ,2027-03-05,2027-03-05", "Ann,US,2027-03-04,2027-03-04")
-  expect mistake_in("{start}\n{one_day}\n{end}").starts_with("itinerary.csv:3: Ann is still in")
+test "a stop on either side of the date line is written with its own date" {
+  before = "Ann,Australia,2027-03-01,2027-03-05,\nAnn,NZ,2027-03-05,2027-03-05,\n"
+  beyond = "Ann,US,2027-03-04,2027-03-04,yes\nAnn,Mexico,2027-03-04,2027-03-09,"
+  expect anns_route(marked_files(before + beyond)) == ["Australia", "NZ", "US", "Mexico"]
+  expect refusal_of(marked_files(before + beyond.replace("yes", "no")))
+    .starts_with("itinerary.csv:4: Ann is still in Australia")
+}
+
+test "around a marked flight, earlier.csv comes first" {
+  earlier = "Ann,France,2027-03-01,2027-03-05,\nAnn,Japan,2027-03-05,2027-03-05,"
+  expect anns_route(marked_files("Ann,US,2027-03-04,2027-03-09,yes", earlier))
+    == ["France", "Japan", "US"]
+}
+
+test "one player's flight doesn't order another's stays" {
+  own = "Ann,Japan,2027-03-05,2027-03-09,\nAnn,France,2027-03-04,2027-03-05,\n"
+  expect anns_route(marked_files(own + "Bo,US,2027-03-04,2027-03-09,yes")) == ["France", "Japan"]
 }
 
 test "a concert has to be on the itinerary of each of its players" {

@@ -89,10 +89,6 @@ pub fn visit_days(stays: [Stay], at: Size) -> Span {
   Span { first: stays[entry_of(stays, at)].days.first, last: stays[exit_of(stays, at)].days.last }
 }
 
-pub spec fn is_sorted_by_arrival(stays: [Stay]) -> Bool {
-  every at in 1..stays.size { stays[at - 1].days.first <= stays[at].days.first }
-}
-
 // Whether one stay can come anywhere after another. They may share the day of travel, and in
 // different areas also the day before it, for a flight across the date line.
 pub spec fn may_follow(before: Stay, after: Stay) -> Bool {
@@ -145,15 +141,39 @@ pub spec fn follows_rows(stays: [Stay], rows: [Stay]) -> Bool {
   }
 }
 
-// Stays of the same dates keep their order, which is all that says which came first.
-pub fn sort_by_date(edit stays: List<Stay>) {
-  claim is_permutation(stays, old stays) and is_sorted_by_arrival(stays)
+// Sorts by date. But stays with the same dates, or around a marked flight, keep the order of their
+// rows, which is all that says which came first.
+pub fn sort_for_travel(edit stays: List<Stay>) {
+  claim is_permutation(stays, old stays) and follows_rows(stays, old stays)
+  claim if is_in_order(old stays) { stays == old stays }
 
-  stays.sort_by(stay => (stay.days.first, stay.days.last))
+  var landings = Set<Int>()
+  for at, stay in stays {
+    invariant every flight in stays[..at] {
+      if flight.is_across_date_line { landings.has(flight.days.first) }
+    }
+
+    if stay.is_across_date_line { _ = landings.add(stay.days.first) }
+  }
+
+  stays.sort_by(stay => sort_key(stay.days, landings))
+}
+
+// A stay that begins on the day of a landing, or the day after, is sorted as if it were just that
+// day. Landings on days in a row count as the first of them.
+fn sort_key(span: Span, landings: Set<Int>) -> (Int, Int) {
+  claim result.0 <= span.first and not landings.has(result.0 - 1)
+  claim every day in result.0..span.first { landings.has(day) }
+  claim result.1 == if landings.has(result.0) { result.0 } else { span.last }
+
+  var first = Int(span.first)
+  while landings.has(first - 1) { first -= 1 }
+  (first, if landings.has(first) { first } else { span.last })
 }
 
 pub type Clash =
   | overlap
+  | unmarked_overlap  // It may be a flight across the date line, or a side trip.
   | unclear_night     // The player may have stayed in the area, or may have spent an entry.
   | earlier_too_late  // It would be part of the journey, but never checked.
   | change_of_visa    // The player may have changed visas inside the area, or left and come back.
@@ -162,25 +182,33 @@ pub data Conflict { before: Stay, after: Stay, reason: Clash }
 
 // Returns the first stay that can't follow those before it.
 pub fn first_conflict(stays: [Stay]) -> Conflict? {
-  proved require is_sorted_by_arrival(stays)
   claim (result is none) == is_in_order(stays)
 
-  for at, after in stays {
-    before = stays[..at].last() else continue
+  var latest_end = (try stays.first()).days.last
+  for at in 1..stays.size {
+    invariant is_in_order(stays[..at])
+    invariant every stay in stays[..at] { stay.days.last <= latest_end }
+
+    before = stays[at - 1]
+    after = stays[at]
     if clash(before, after) is some(reason) { return Conflict { before, after, reason } }
 
-    // Crossing the date line mustn't lead back into a stay that hasn't ended.
-    if after.days.first < before.days.last
-        and stays[..at].first_where(other => is_return_during(other, after)) is some(other) {
+    // Beyond the date line, a stay from further back may not have ended yet.
+    if after.days.first < latest_end
+        and stays[..at].first_where(other => overlaps_too_far(other, after)) is some(other) {
       return Conflict { before: other, after, reason: :overlap }
     }
+
+    latest_end = max(latest_end, after.days.last)
   }
 
   none
 }
 
-fn is_return_during(before: Stay, after: Stay) -> Bool {
-  before.area == after.area and after.days.first < before.days.last
+// A flight across the date line gains only one day, and can't lead back into the area that it left.
+fn overlaps_too_far(before: Stay, after: Stay) -> Bool {
+  after.days.first < before.days.last - 1
+    or (after.days.first < before.days.last and before.area == after.area)
 }
 
 // Whether each visa that's recorded for an earlier stay is the one that its visit began on.
@@ -203,10 +231,11 @@ pub fn first_change_of_visa(stays: [Stay]) -> Conflict? {
   none
 }
 
-// Says why one stay can't be followed by the next in order of date.
+// Says why one stay can't come straight after another.
 fn clash(before: Stay, after: Stay) -> Clash? {
-  if after.days.first < before.days.last and not may_cross_date_line(before, after) {
-    return :overlap
+  if overlaps_too_far(before, after) { return :overlap }
+  if after.days.first < before.days.last and not after.is_across_date_line {
+    return :unmarked_overlap
   }
 
   if before.area == after.area and after.days.first == before.days.last + 1 {
@@ -216,11 +245,4 @@ fn clash(before: Stay, after: Stay) -> Clash? {
   if before.kind is :planned and after.kind is :earlier(_) { return :earlier_too_late }
 
   none
-}
-
-// A flight east across the date line can land on the day before it took off.
-fn may_cross_date_line(before: Stay, after: Stay) -> Bool {
-  before.area != after.area
-    and after.days.first == before.days.last - 1
-    and after.days.last >= before.days.last
 }

@@ -1,5 +1,5 @@
 import ./entry_rules { Rule }
-import ./helpers { earlier_in, stay_in }
+import ./helpers { earlier_in, marked_in, stay_in }
 
 fn concert_in(country: Str, day: Day) -> Concert {
   Concert { name: "{country} {day}", day, country, source: Source { file: "test", line: 1 } }
@@ -41,12 +41,12 @@ test "on a day of travel, a concert before the border is safe" {
 }
 
 test "a concert across the date line is at risk, though its date is earlier" {
-  route = [stay_in("JP", 1, 6), stay_in("US", 5, 9)]
+  route = [stay_in("JP", 1, 6), marked_in("US", 5, 9)]
   expect names_at_risk(ann(route, [concert_in("JP", 5), concert_in("US", 5)])) == ["US 5"]
 }
 
 test "a concert before a flight across the date line is safe, though its date is later" {
-  route = [stay_in("JP", 2, 6), stay_in("US", 5, 9)]
+  route = [stay_in("JP", 2, 6), marked_in("US", 5, 9)]
   expect names_at_risk(ann(route, [concert_in("JP", 6), concert_in("US", 6)])) == ["US 6"]
 }
 

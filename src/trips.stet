@@ -3,7 +3,9 @@ part proofs/trips
 
 import ./days { Day, Span, dates_there, was_there }
 import ./journey { Journey, Problem }
-import ./stays { Stay, entry_of, exit_of, last_day, visit_days, visit_end, visit_start }
+import ./stays {
+  Stay, entry_of, exit_of, is_in_order, last_day, visit_days, visit_end, visit_start,
+}
 import ./tour { Stop }
 
 pub data Contribution { stay: Stay, share: Share }

@@ -97,7 +97,8 @@ pub fn short_of_visas(seed: u64) -> World {
   for edit person in world.people {
     // The new visas begin too late to have been used by an earlier stay.
     first = person.legs.first_where(leg => not leg.is_earlier)?.arrive else continue
-    from = max(first, (person.legs.last_where(leg => leg.is_earlier)?.arrive else 0) + 1)
+    earlier_arrivals = person.legs.filter(leg => leg.is_earlier).map(leg => leg.arrive)
+    from = max(first, (earlier_arrivals.max() else 0) + 1)
     for passport, edit paper in person.papers {
       (paper.issued, paper.expires) = (from - 999, from + 999)
       for area in [0, 0, 1, 1, 2, 2] {
@@ -164,7 +165,7 @@ fn World.add_row(edit self, start: Int, is_earlier: Bool, edit rng: Rng) {
   leader = rng.below(@people.size)
   gap = rng.choice([-1, -1, 0, 0, 0, 0, 0, 1, 2, 4, 7]) else 0
   arrive = (@people[leader].legs.last()?.depart else start) + gap
-  depart = arrive + rng.below(6)
+  depart = arrive + (rng.choice([0, 0, 1, 2, 3, 4, 5]) else 0)
   country = max(rng.below(5) - 1, 0)
   is_marked = gap < 0 or rng.below(8) == 0
   leg = Leg { row: @rows.size, country, arrive, depart, is_earlier, is_marked }

@@ -36,26 +36,25 @@ proof fn later_stays_add_nothing(route: Journey, problem: Problem, all: [Span], 
   claim have_begun_in_order(so_far, problem.day)
   claim dates_there(spans_of(so_far), first, problem.day) == dates_there(all, first, problem.day)
 
-  have_begun_so_far(route, problem, 0)
   filter_keeps_order(route.stays[..problem.stay + 1], route.stays[problem.stay].area, problem.day)
   prove so_far.has(route.stays[problem.stay])
   same_dates(spans_of(so_far), all, first, problem.day)
 }
 
+// A journey's dates can go back across the date line, but not those of one area.
 proof fn filter_keeps_order(stays: [Stay], area: Text, day: Day) {
   decreases stays.size
-  require have_begun_in_order(stays, day)
+  require is_in_order(stays)
+  require every stay in stays {
+    if stay.area == area { stay.days.first <= day }
+  }
+
   claim have_begun_in_order(stays.filter(stay => stay.area == area), day)
 
   if stays.last() is some(last) {
     rest = stays[..stays.size - 1]
-    filter_keeps_order(rest, area, last.days.first)
+    filter_keeps_order(rest, area, if last.area == area { last.days.first } else { day })
   }
-}
-
-proof fn have_begun_so_far(route: Journey, problem: Problem, from: Size) {
-  require is_on_route(route, problem), from <= problem.stay
-  claim have_begun_in_order(route.stays[from..problem.stay + 1], problem.day)
 }
 
 proof fn visit_has_every_day(route: Journey, problem: Problem) {
@@ -68,7 +67,6 @@ proof fn visit_has_every_day(route: Journey, problem: Problem) {
   claim every stay in so_far { stay.days.last >= first }
   claim dates_there(spans_of(so_far), first, problem.day) == problem.day - first + 1
 
-  have_begun_so_far(route, problem, start)
   prove entry_of(route.stays, problem.stay) == start
   prove every i in start..=problem.stay { spans_of(so_far)[i - start] == route.stays[i].days }
 
