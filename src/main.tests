@@ -278,3 +278,22 @@ test "a marked flight can't lead back into a stay that hasn't ended" with scenar
     }
   })
 }
+
+test "two stray quotes can't hide a row that's a cell short" with scenarios {
+  with_example(() => {
+    earlier = """
+      players,country,arrive,depart,trip,note
+      Ann,France,2026-09-10,2026-09-12,Holiday,"
+      Ann,Spain,2026-11-01,2027-01-28,"
+      """
+    ran = run_for_ann(
+      "China,Schengen,no,90 in 180",
+      anns_stays(["France,2027-03-01,2027-03-05,"]),
+      earlier,
+      concerts: "Paris,2027-03-05,France,Ann",
+      countries: "France,Schengen\nSpain,Schengen",
+    )
+    expect ran.stdout == "" and ran.exit_code == 2
+    expect ran.stderr.starts_with("tourcheck: earlier.csv:2: ")
+  })
+}
