@@ -90,6 +90,21 @@ test "a misspelled column, or a row with a cell too many or too few, is refused"
   }
 }
 
+test "a line break is refused in any cell, even the header's" (seed: u64, pick: u8) {
+  texts = random_world(seed).texts()
+  for file, text in texts {
+    lines = text.lines()
+    at = Int(pick) % lines.size
+    for position, cell in cells_of(lines[at]) {
+      for line_break in ["\n", "\r\n", "\r"] {
+        var cells = cells_of(lines[at])
+        cells[position] = "\"{cell}{line_break}\""
+        expect_refused(texts, file, at, [cells.join(",")])
+      }
+    }
+  }
+}
+
 // Ditto marks, typed in a text editor, would make one quoted cell of the rows between them.
 test "two stray quotes can't swallow a row" (seed: u64, pick: u8) {
   texts = random_world(seed).texts()

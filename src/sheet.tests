@@ -56,5 +56,32 @@ test "a quote that's left open around a comma can't swallow a row" {
   expect read_all(opened + rest).starts_with("line 2: a quote here joins this row to the next;")
 }
 
+const scraps: List<Text> = ["a", "a,b", "a,\"b\"", "\"", "a,\"", "\",b", "\"a\"b", "a,\"b\rc\"", ""]
+
+// Returns the line of each row, or else of the mistake.
+fn lines_read(text: Str) -> (List<Int>, Int?) {
+  rows = Layout { file: "f.csv", required: ["name"] }.rows(text) catch e {
+    return ([], e.source.line)
+  }
+
+  (rows.map(row => row.source.line), none)
+}
+
+test "each line that isn't blank is a row of its own, or the first that can't be is refused" {
+  ending = each("\n", "\r\n")
+  header = each("name,note", "name,\"note")
+  for pick in 0..scraps.size.pow(4) {
+    body = List.filled_by(4, at => scraps[pick / scraps.size.pow(at) % scraps.size])
+    var good = List<Int>(), bad: List<Int> = if header.has('"') { [1] } else { [] }
+    for at, line in body {
+      if line is "a,b" | "a,\"b\"" { good.push(at + 2) } else if line != "" { bad.push(at + 2) }
+    }
+
+    text = "{header}{ending}{body.join(ending)}"
+    expected: (List<Int>, Int?) = if bad.is_empty() { (good, none) } else { ([], bad[0]) }
+    expect (text, lines_read(text)) == (text, expected)
+  }
+}
+
 expect items(" Ann ;Bo Lee;") == ["Ann", "Bo Lee"]
 expect key_of("ZOË  Lee") == key_of("Zoë Lee") and key_of("Zoe Lee") != key_of("Zoë Lee")
