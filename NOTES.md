@@ -3,7 +3,6 @@
 ## Open questions
 SPEC.md is silent on these. As they stand, they can give a wrong report if the files are written carelessly.
 - Should an earlier stay be refused if no rule names its area? It isn't, unless it's in a shared area that only one row names. So a blank area for Spain, or the same misspelling on two rows, leaves those days out of Schengen's count. Refusing would need a rule for every holiday.
-- Should a cell of several lines always be refused? It's accepted unless it has the commas of a row, so two stray quotes can still hide a row that's also short of cells. Refusing would rule out notes of several lines.
 
 ## Rules that must always hold
 1. Arrival and departure days both count, but no date counts twice within one area.
@@ -14,6 +13,7 @@ SPEC.md is silent on these. As they stand, they can give a wrong report if the f
 6. The problem that's reported is real and is the journey's first, and every concert that the player would reach after it is named as at risk, whatever the calendar says.
 7. A mistake in the files is refused, with its line, and is never guessed at or skipped.
 8. Stays that overlap by more than the day of travel are accepted only where a date-line flight is marked.
+9. Every line of the files that isn't blank is read as its own row, or refused.
 
 ## Other rules
 - A player has one journey, which is all of their rows in itinerary.csv. A player with none is "not checked", which isn't cleared.
@@ -38,5 +38,5 @@ SPEC.md is silent on these. As they stand, they can give a wrong report if the f
 - An earlier stay is also refused if its country's shared area is named by no other country and no rule, since that's how a misspelled area looks. A country has one area, so a list there is refused.
 - A concert is refused if one of its players isn't planned to be in its country on its date.
 - Passport numbers must be unique, and so must the names of one player's visas. Unknown columns and a second rule for the same nationality and destination are refused.
-- A quoted cell of several lines is refused if it has enough commas to be the end of one row and the start of another, or to hold a whole row, since two stray quotes would otherwise hide a row.
+- A cell with a line break (LF or CR) is refused in any file and column, and in the header, with the line on which its row begins.
 - Only the first mistake in the files is reported, and then there's no report.

@@ -22,7 +22,7 @@ The report begins:
 It ends with the rules that are missing, the players at risk for each concert, and who is cleared. The exit code is 0 if everyone is cleared, 1 if someone isn't, 2 if a file is missing or has a mistake, and 3 if the report couldn't be written, or 141 if the pipe that it went to was closed.
 
 ## The files
-Copy example/ and edit it in a spreadsheet. Save as CSV in UTF-8, with dates written as 2027-03-31. All seven files have to be there, even if one has only its header. Columns in *italics* may be blank or left out, and any file may have a `note` column. Case doesn't matter in names, and a list in a cell has semicolons between its items.
+Copy example/ and edit it in a spreadsheet. Save as CSV in UTF-8, with dates written as 2027-03-31. All seven files have to be there, even if one has only its header. Columns in *italics* may be blank or left out, and any file may have a `note` column. No cell may have a line break in it, not even a note. Case doesn't matter in names, and a list in a cell has semicolons between its items.
 
 | File | A row is | Columns |
 |-|-|-|
@@ -62,6 +62,7 @@ The proofs stop at both ends of the program. These are only tested:
 The tests of those:
 - The report is compared with a slow model that tries every choice of visa, on thousands of made-up tours of up to four players. Each cleared journey is made again on the visas that the report names. The trips that are listed for a visa's problem have to bring it about by themselves.
 - A mistake is planted in each kind of cell, and has to be refused with its line. A misspelled place or nationality mustn't clear anyone.
+- Every file of four lines that can be made from a few rows, blanks and stray quotes is read. Each line that isn't blank has to be its own row, or the first that can't be has to be refused.
 - The example is damaged at every byte. Either that's refused, or the tour holds just what a second, plain reader finds in the files.
 - A script runs ninety players with 1,920 stays each.
 

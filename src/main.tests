@@ -129,8 +129,12 @@ test "a misspelled area can't hide an earlier stay" with scenarios {
 
 test "a cell can't forge a line or control the terminal" with scenarios {
   with_example(() => {
-    change("concerts.csv", "Milan", "\"Milan\nCleared:\u{1b}[2J\"")
+    change("concerts.csv", "Milan", "\"Milan\u{b}Cleared:\u{1b}[2J\"")
     expect run_command("tour").stdout.contains("Milan\u{fffd}Cleared:\u{fffd}[2J")
+
+    change("concerts.csv", "\u{b}", "\n")
+    ran = run_command("tour")
+    expect ran.stdout == "" and ran.stderr.starts_with("tourcheck: concerts.csv:5: ")
   })
 }
 

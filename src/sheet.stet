@@ -5,6 +5,8 @@ import unicode
 import ./days { Day, Span }
 import ./stays { Source }
 
+const no_line_breaks = "a cell can't have a line break in it"
+
 pub data Mistake { source: Source, message: Text }
 
 // A file's name and columns. Any file may also have a column called "note", which is ignored.
@@ -17,63 +19,66 @@ pub fn Layout.mistake(self, line: Int, message: Str) -> Mistake {
   Mistake { source: Source { file: @file, line }, message }
 }
 
+// Each line is read by itself, so that stray quotes can't make one row part of another's cell.
 pub fn Layout.rows(self, text: Str) -> List<Row> {
-  @read_rows(text) catch csv.ParseError(e) { fail @mistake(e.line, "{e.kind.message()}") }
-}
+  lines = text.lines()
+  top = lines.find_where(line => not line.is_empty()) else 0
+  header = lines.get(top) else ""
 
-fn Layout.read_rows(self, text: Str) -> List<Row> {
   // Only the header is used to guess, since cells may hold lists with semicolons.
-  header = text.lines().first_where(line => not line.is_blank()) else ""
   separator = csv.guess_separator(header)
-  var reader = csv.named_reader(text, separator)
-  reader.rename_columns(name => unicode.trim(name).lower_ascii())
-  @check_header(reader.names, reader.line)
+  columns = @split(header, top + 1, separator).map(name => unicode.trim(name).lower_ascii())
+  @check_header(columns, top + 1)
 
   var rows = List<Row>()
-  while reader.next() {
-    var cells = Map<Text, Text>()
-    for at, column in reader.names {
-      if holds_rows(reader.row[at], separator, before: at, after: reader.names.size - 1 - at) {
-        fail @mistake(
-          reader.line,
-          "a quote here joins this row to the next; remove both quotes, or put the cell on one line",
-        )
-      }
-
-      cell = unicode.trim(reader.row[at])
-      if cell.is_empty() or column == "note" { continue }
-      if column.is_empty() {
-        fail @mistake(reader.line, "\"{cell}\" is in a column with no name")
-      }
-
-      cells[column] = cell
-    }
-
-    if not cells.is_empty() {
-      rows.push(Row { source: Source { file: @file, line: reader.line }, cells })
-    }
+  for at, line in lines {
+    if at <= top or line.is_empty() { continue }
+    row = @row(columns, @split(line, at + 1, separator), at + 1)
+    if not row.cells.is_empty() { rows.push(row) }
   }
 
   rows
 }
 
-// Two stray quotes, such as ditto marks, make one cell of all that's between them. That may hold
-// the rest of one row and the start of another, or a whole row. What was typed beside the quotes
-// can add separators of its own. `before` and `after` are the numbers of columns on each side of
-// the cell.
-fn holds_rows(cell: Str, separator: csv.Separator, before: Int, after: Int) -> Bool {
-  if not cell.has('\n') { return false }
-  counts = cell.split('\n').map(line => line.bytes.count(byte => byte == separator))
-  last = counts.size - 1
-  (counts[0] >= after and counts[last] >= before)
-    or counts[1..last].any(count => count >= before + after)
+// Splits the text of one line into its cells.
+fn Layout.split(self, text: Str, line: Int, separator: csv.Separator) -> List<Text> {
+  var reader = csv.reader_with_blank_lines(text, separator)
+  _ = reader.next() catch e {
+    hint = if e.kind is :unclosed_quote { " on this line, and {no_line_breaks}" } else { "" }
+    fail @mistake(line, "{e.kind.message()}{hint}")
+  }
+
+  if text.has('\r') { fail @mistake(line, no_line_breaks) }
+  reader.row
+}
+
+fn Layout.row(self, columns: [Text], texts: [Text], line: Int) -> Row {
+  if texts.size != columns.size {
+    fail @mistake(line, "a row has a different number of cells than the header")
+  }
+
+  var cells = Map<Text, Text>()
+  for at, column in columns {
+    cell = unicode.trim(texts[at])
+    if cell.is_empty() or column == "note" { continue }
+    if column.is_empty() {
+      fail @mistake(line, "\"{cell}\" is in a column with no name")
+    }
+
+    cells[column] = cell
+  }
+
+  Row { source: Source { file: @file, line }, cells }
 }
 
 // An unknown column is refused, because a misspelled one would otherwise switch its rule off.
 fn Layout.check_header(self, columns: [Text], line: Int) {
+  named = columns.filter(column => not column.is_empty())
+  if Set.of(named).size < named.size { fail @mistake(line, "two columns have the same name") }
+
   known = @required + @optional
-  for column in columns {
-    if not column.is_empty() and column != "note" and not known.has(column) {
+  for column in named {
+    if column != "note" and not known.has(column) {
       fail @mistake(
         line,
         "unknown column \"{column}\"; the columns are {known.join(", ")} and note",

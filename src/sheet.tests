@@ -14,7 +14,7 @@ fn read_all(text: Str) -> Text {
 }
 
 test "a file is read as a spreadsheet saves it" {
-  text = "\u{feff}To, From ,Note,\r\n,,,\r\n2027-01-03, 2027-01-01 ,\"a,\nb\",\r\n"
+  text = "\u{feff}To, From ,Note,\r\n,,,\r\n2027-01-03, 2027-01-01 ,\"a, \"\"b\"\"\",\r\n"
   expect read_all(text.replace(",", each(",", ";", "\t"))) == "3: 3 days, count -1"
   expect read_all("from,to,count\n2027-01-01,2027-01-01,9") == "2: 1 days, count 9"
   expect read_all("from,to\n") == ""
@@ -41,19 +41,22 @@ test "a wrong cell is refused" {
   expect read_all(header + "2027-01-01,2027-01-01").starts_with("line 2: ")
 }
 
-test "a cell may have several lines, unless they read as rows" {
+const unclosed =
+  "line 2: a quote isn't closed on this line, and a cell can't have a line break in it"
+
+test "a cell can't have several lines" {
   header = "from,to,note\n2027-01-01,2027-01-01,"
-  expect read_all(header + "\"a, b, c\nd, e\nf, g\"") == "2: 1 days, count -1"
-  expect read_all(header + "\"a, b, c\nd, e, f\"").starts_with("line 2: a quote here joins")
-  expect read_all(header + "\"\n2027-02-01,2027-02-01,\"\n")
-    .starts_with("line 2: a quote here joins this row to the next;")
+  expect read_all(header + "\"a, b, c\nd, e\nf, g\"") == unclosed
+  expect read_all(header + "\"a, b, c\nd, e, f\"") == unclosed
+  expect read_all(header + "\"\n2027-02-01,2027-02-01,\"\n") == unclosed
+  expect read_all(header + "\"a\rb\"") == "line 2: a cell can't have a line break in it"
 }
 
 test "a quote that's left open around a comma can't swallow a row" {
   opened = "from,to,note\n2027-01-01,2027-01-01,\"Teaching"
   hidden = "2027-02-01,2027-02-01,"
   rest = each(", Seville\n{hidden}\"", "\n{hidden}Seville, Spain\"", "\n{hidden}\nSeville\"")
-  expect read_all(opened + rest).starts_with("line 2: a quote here joins this row to the next;")
+  expect read_all(opened + rest) == unclosed
 }
 
 const scraps: List<Text> = ["a", "a,b", "a,\"b\"", "\"", "a,\"", "\",b", "\"a\"b", "a,\"b\rc\"", ""]
