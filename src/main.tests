@@ -301,3 +301,32 @@ test "two stray quotes can't hide a row that's a cell short" with scenarios {
     expect ran.stderr.starts_with("tourcheck: earlier.csv:2: ")
   })
 }
+
+test "earlier stays that no rule counts are listed, and change no verdict" with scenarios {
+  with_example(() => {
+    earlier = anns_stays([
+      "spain,2026-11-01,2027-01-28,", "Italy,2026-10-01,2026-10-03,",
+      "Serbia,2026-10-10,2026-10-12,", "Spain,2027-02-05,2027-02-06,",
+      "France,2027-02-10,2027-02-12,",
+    ])
+    ran = run_for_ann(
+      "China,Schengen,no,90 in 180\nUK,Serbia,no,",
+      anns_stays(["France,2027-03-01,2027-03-05,"]),
+      earlier,
+      concerts: "Paris,2027-03-05,France,Ann",
+      countries: "France,Schengen\nItaly,Schengn\nMalta,Schengn\nSpain,",
+    )
+    expected = """
+      Cleared:
+        Ann
+
+      Earlier stays that no rule counts:
+        Spain
+        Italy (Schengn)
+
+      1 player: 1 cleared, 0 with a problem, 0 unknown, 0 not checked.
+
+      """
+    expect ran == CommandResult { stdout: expected }
+  })
+}
