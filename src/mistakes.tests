@@ -1,6 +1,7 @@
 // Plants one mistake at a time in the files of a made-up tour. Each has to be refused, with its
 // line.
 import ./helpers { tour_from }
+import ./report
 import ./worlds { random_world }
 
 // Values that a cell can't have. A blank is one if the column is required.
@@ -169,6 +170,29 @@ test "a misspelled name clears nobody who wasn't cleared" {
       }
     }
   }
+}
+
+// The program can't know a country's area. But if leaving a country out of its area lets anyone
+// through, the report has to name that country.
+test "a blank or twice misspelled area clears nobody without a word" {
+  set_time_limit(120s)
+  var let_through = 0
+  for seed in 0..1000 {
+    texts = random_world(u64(seed)).texts()
+    cleared = cleared_in(texts)
+    for country in ["C0", "C1"] {
+      for rows in ["{country},", "{country},Ax\nC8,Ax"] {
+        var changed = copy texts
+        changed["countries.csv"] = texts["countries.csv"].replace("{country},A0", rows)
+        if cleared_in(changed).all(name => cleared.has(name)) { continue }
+        let_through += 1
+        (_, listed) = report.write(tour_from(changed)).text.cut_text("that no rule counts:")
+        expect listed?.contains("\n  {country}") == true
+      }
+    }
+  }
+
+  expect let_through >= 10
 }
 
 // Returns the file once for each cell that names a place or a nationality, with that cell wrong.

@@ -32,13 +32,16 @@ fn gigs_at_risk(world: World, player: Int, halt: Halt) -> List<Gig> {
 
 fn gig_line(gig: Gig) -> Text { "{date(gig.day)}  {gig.name} (C{gig.country})" }
 
+fn place_of(leg: Leg) -> Text {
+  if leg.country == 3 { "C3" } else { "C{leg.country} ({area_name(leg.area())})" }
+}
+
 // `lines` is the player's part of the report, with no indents.
 fn check_problem(world: World, player: Int, halt: Halt, lines: [Text]) {
   person = world.people[player]
   leg = person.legs[halt.leg]
   label = if halt.check is :no_rule { "UNKNOWN" } else { "PROBLEM" }
-  place = if leg.country == 3 { "C3" } else { "C{leg.country} ({area_name(leg.area())})" }
-  expect lines[0] == "{person.name}: {label} on {date(halt.day)} in {place}"
+  expect lines[0] == "{person.name}: {label} on {date(halt.day)} in {place_of(leg)}"
   expect lines[1].contains(wording(halt.check))
   expect lines[1].starts_with("Passport P{player}{person.legs[halt.entry].passport} ")
     == (Int(Check.not_issued) <= Int(halt.check) <= Int(Check.too_old))
@@ -211,6 +214,17 @@ fn missing_rules(world: World) -> List<Text> {
   names.map((scope, needy) => "{scope}: {needy.join("; ")}")
 }
 
+fn uncounted_places(world: World) -> List<Text> {
+  legs = world.people.flat_map(person => person.legs)
+  var places = List<Text>()
+  for leg in legs.sorted_by(leg => (world.rows[leg.row].rank, leg.row)) {
+    has_law = world.laws.has((0, leg.area())) or world.laws.has((1, leg.area()))
+    if leg.is_earlier and not has_law { places.push_unique(place_of(leg)) }
+  }
+
+  places
+}
+
 // Takes the next block, unless it should have no lines, and returns what's under its title.
 fn take_section(edit blocks: Deque<List<Text>>, title: Str, size: Int) -> List<Text> {
   if size == 0 { return [] }
@@ -258,6 +272,9 @@ fn compare_with_model(world: World) -> List<Check?> {
     check_cleared(world, cleared[at], line)
   }
 
+  uncounted = uncounted_places(world)
+  expect take_section(edit blocks, "Earlier stays that no rule counts", uncounted.size) == uncounted
+
   unknown = verdicts.count(check => check == :no_rule)
   totals = "{world.people.size.with_noun("player", "players")}: {cleared.size} cleared, "
     + "{verdicts.size - cleared.size - unknown} with a problem, {unknown} unknown, "
@@ -286,6 +303,18 @@ test "the report agrees with the model when trips compete for visas" {
   }
 
   expect competing >= 100
+}
+
+test "the report agrees with the model when many rules are missing" {
+  var several = 0
+  for seed in 0..640 {
+    var world = random_world(u64(seed))
+    world.laws.retain(((nationality, area), _) => ((seed >> (area * 2 + nationality)) & 1) == 0)
+    _ = compare_with_model(world)
+    several += Int(uncounted_places(world).size > 1)
+  }
+
+  expect several >= 30
 }
 
 // Whether anyone has a leg, and one straight after it, that pass the test.
