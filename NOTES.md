@@ -1,8 +1,7 @@
 # Notes
 
 ## Open questions
-SPEC.md is silent on these. As they stand, they can give a wrong report if the files are written carelessly.
-- Should an earlier stay be refused if no rule names its area? It isn't, unless it's in a shared area that only one row names. So a blank area for Spain, or the same misspelling on two rows, leaves those days out of Schengen's count. Refusing would need a rule for every holiday.
+- Should a row that has only a note be refused? It's taken for a comment and ignored, as is a row of empty cells. So a trip that's typed only in the `note` column isn't counted. Refusing would rule out headings between rows.
 
 ## Rules that must always hold
 1. Arrival and departure days both count, but no date counts twice within one area.
@@ -36,6 +35,7 @@ SPEC.md is silent on these. As they stand, they can give a wrong report if the f
 - Leaving an area one day and arriving in it the next, with no stay between, is refused, since it's unclear whether an entry was spent.
 - An earlier stay is refused if it comes after a planned one, or if neither countries.csv nor rules.csv names its country. A planned stay in such a country is unknown.
 - An earlier stay is also refused if its country's shared area is named by no other country and no rule, since that's how a misspelled area looks. A country has one area, so a list there is refused.
+- The report's last section before the totals lists each country in earlier.csv whose area no rule names, for any nationality. Each is there once, in the order of its first row, spelled as in countries.csv, with its shared area if it has one. The section is left out if it's empty, and changes no verdict and no exit code.
 - A concert is refused if one of its players isn't planned to be in its country on its date.
 - Passport numbers must be unique, and so must the names of one player's visas. Unknown columns and a second rule for the same nationality and destination are refused.
 - A cell with a line break (LF or CR) is refused in any file and column, and in the header, with the line on which its row begins.

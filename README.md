@@ -19,7 +19,7 @@ The report begins:
         2027-03-09  Belgrade (Serbia)
         2027-03-12  Milan (Italy)
 
-It ends with the rules that are missing, the players at risk for each concert, and who is cleared. The exit code is 0 if everyone is cleared, 1 if someone isn't, 2 if a file is missing or has a mistake, and 3 if the report couldn't be written, or 141 if the pipe that it went to was closed.
+It ends with the rules that are missing, the players at risk for each concert, who is cleared, and the earlier stays that no rule counts. The exit code is 0 if everyone is cleared, 1 if someone isn't, 2 if a file is missing or has a mistake, and 3 if the report couldn't be written, or 141 if the pipe that it went to was closed.
 
 ## The files
 Copy example/ and edit it in a spreadsheet. Save as CSV in UTF-8, with dates written as 2027-03-31. All seven files have to be there, even if one has only its header. Columns in *italics* may be blank or left out, and any file may have a `note` column. No cell may have a line break in it, not even a note. Case doesn't matter in names, and a list in a cell has semicolons between its items.
@@ -34,6 +34,7 @@ Copy example/ and edit it in a spreadsheet. Save as CSV in UTF-8, with dates wri
 | itinerary.csv | a stay on the journey, including a private one | players, country, arrive, depart, *passports*, *trip*, *date_line* |
 | concerts.csv | a concert | concert, date, country, players |
 
+- **Areas.** The program can't know which area a country is in. If countries.csv leaves Spain's blank, or misspells it, days in Spain don't count toward Schengen's limit. The list to check is "Earlier stays that no rule counts", at the end of the report. It has each country in earlier.csv whose area no rule names, so it should hold only places that don't matter to the tour. A country that's put in another area that has a rule won't be on it.
 - **Rules.** `visa` is `yes` or `no`. `limits` lists rolling limits, as in `90 in 180; 180 in 365`. The months are how long the passport must stay valid after entering or leaving, and on entry it must be younger than `max_passport_years`.
 - **Players** is `Ann Lee; Bo Chan`, `everyone` or `everyone except Ann Lee; Bo Chan`. For each of a row's players who has several passports, list the one that they use under `passports`. Rows of passports.csv with the same name are one player, so give namesakes different names.
 - **Visits.** Stays in one area are one visit if each begins on the day that the last ended. A visit spends one visa entry, and is checked against the passport of its first stay. List every country that's entered on the way, or its border isn't checked. Days that no stay covers are taken to be spent outside every area. For a side trip, end the main stay and begin it again afterward.
@@ -57,11 +58,11 @@ Proved of the command:
 
 The proofs stop at both ends of the program. These are only tested:
 - **Reading.** Splitting a file into rows and cells, reading a cell, and refusing a mistake with its line. That includes which players, passport, country and area a row names, which visa an earlier stay is taken to have used, the rules and documents themselves, and that a journey gets no stay that isn't the player's. It's only tested too that stays reach a journey in the order of their rows, earlier.csv first, and that rows away from a marked flight are accepted out of order.
-- **The report's text.** That includes its sentences and totals, the players listed for each concert, the visas printed under "Cleared", how the days are shared among the trips, and which of one day's several problems is given.
+- **The report's text.** That includes its sentences and totals, the players listed for each concert, the visas printed under "Cleared", the earlier stays that no rule counts, how the days are shared among the trips, and which of one day's several problems is given.
 
 The tests of those:
 - The report is compared with a slow model that tries every choice of visa, on thousands of made-up tours of up to four players. Each cleared journey is made again on the visas that the report names. The trips that are listed for a visa's problem have to bring it about by themselves.
-- A mistake is planted in each kind of cell, and has to be refused with its line. A misspelled place or nationality mustn't clear anyone.
+- A mistake is planted in each kind of cell, and has to be refused with its line. A misspelled place or nationality mustn't clear anyone. If an area that's blank or twice misspelled does, the report has to list its country.
 - Every file of four lines that can be made from a few rows, blanks and stray quotes is read. Each line that isn't blank has to be its own row, or the first that can't be has to be refused.
 - The example is damaged at every byte. Either that's refused, or the tour holds just what a second, plain reader finds in the files.
 - A script runs ninety players with 1,920 stays each.

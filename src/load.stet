@@ -51,11 +51,11 @@ pub fn read_tour(files: Files) -> Tour {
 
   (named, people) = read_names(files)
   var places = named, routes = List.filled(people.members.size, List<Stay>())
-  add_earlier(edit routes, earlier_file.rows(files.earlier), places, people)
+  earlier_places = add_earlier(edit routes, earlier_file.rows(files.earlier), places, people)
   add_planned(edit routes, itinerary_file.rows(files.itinerary), edit places, people)
   var players = players_on(routes, people.members)
   concerts = book_concerts(edit players, concerts_file.rows(files.concerts), edit places, people)
-  Tour { players, concerts, rules: places.rules }
+  Tour { players, concerts, rules: places.rules, earlier_places }
 }
 
 fn read_names(files: Files) -> (Atlas, Roster) {
@@ -64,14 +64,25 @@ fn read_names(files: Files) -> (Atlas, Roster) {
   (places, people)
 }
 
-fn add_earlier(edit routes: List<List<Stay>>, rows: [Row], places: Atlas, people: Roster) {
+// Returns each country that the rows name, in the order of its first row.
+fn add_earlier(
+  edit routes: List<List<Stay>>,
+  rows: [Row],
+  places: Atlas,
+  people: Roster,
+) -> List<Place> {
   claim if succeeds {
     has_stays(routes, rows, people, false) and keeps_stays(old routes, routes)
   }
 
+  var visited = Set<Place>()
   for row in rows {
-    add_row(edit routes, row, earlier_place(row, places), people, is_planned: false)
+    place = earlier_place(row, places)
+    add_row(edit routes, row, place, people, is_planned: false)
+    _ = visited.add(place)
   }
+
+  visited.keys()
 }
 
 // A country that nothing lists has no rule, so here it's left to be marked unknown.

@@ -43,6 +43,9 @@ test "once each problem is mended, everyone is cleared" with scenarios {
         Elisa Prado
         Fang Yu, using visa DEU-305 on 2027-03-01, visa DEU-305 on 2027-03-10
 
+      Earlier stays that no rule counts:
+        Thailand
+
       6 players: 6 cleared, 0 with a problem, 0 unknown, 0 not checked.
 
       """

@@ -3,7 +3,6 @@ import printf
 import unicode
 import ./days { date_of }
 import ./explain
-import ./stays { Stay }
 import ./tour { Concert, Player, Stop, Tour, Verdict }
 import ./trips { Contribution, contributions }
 import ./visas { Spending }
@@ -37,6 +36,8 @@ fn layout(plan: Tour, findings: [Finding]) -> Text {
     section("Concerts at risk", plan.concerts.filter_map(concert => risk_line(concert, findings)))
   )
   blocks.push(section("Cleared", cleared))
+  uncounted = plan.uncounted_places().map(place => place_name(place.country, place.area))
+  blocks.push(section("Earlier stays that no rule counts", uncounted))
   blocks.push([summary(findings)])
   blocks.retain(lines => not lines.is_empty())
 
@@ -57,7 +58,8 @@ fn section(title: Str, lines: [Text]) -> List<Text> {
 fn stop_lines(player: Player, stop: Stop) -> List<Text> {
   problem = stop.problem
   label = if problem.cause is :no_rule(_) { "UNKNOWN" } else { "PROBLEM" }
-  place = place_name(player.journey.stays[problem.stay])
+  stay = player.journey.stays[problem.stay]
+  place = place_name(stay.country, stay.area)
   found = contributions(player.journey, stop)
   has_shares = found.any(trip => trip.share is not :part_of_visit)
   trip_rows = found.map(trip => trip_cells(trip, has_shares))
@@ -79,8 +81,8 @@ fn stop_lines(player: Player, stop: Stop) -> List<Text> {
   lines
 }
 
-fn place_name(stay: Stay) -> Text {
-  if stay.country == stay.area { stay.country } else { "{stay.country} ({stay.area})" }
+fn place_name(country: Str, area: Str) -> Text {
+  if country == area { country } else { "{country} ({area})" }
 }
 
 // `has_shares` says whether the table has a column for what each trip takes.

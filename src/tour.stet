@@ -1,4 +1,5 @@
 // The whole orchestra: who is cleared, which concerts are at risk, and which rules are missing.
+import ./atlas { Place }
 import ./days { Day }
 import ./entry_rules { Rules, Scope, scope_of }
 import ./journey { Journey, Problem }
@@ -18,7 +19,12 @@ pub type Player {
     any stay in @journey.stays { is_played_in(concert, stay) }
   }
 
-pub data Tour { players: List<Player>, concerts: List<Concert>, rules: Rules }
+pub data Tour {
+  players: List<Player>,
+  concerts: List<Concert>,
+  rules: Rules,
+  earlier_places: List<Place> = [],  // Each country in earlier.csv, in the order of its first row.
+}
 
 pub type Verdict = cleared(Spending) | no_itinerary | stopped(Stop)
 
@@ -105,6 +111,11 @@ fn Concert.is_at_risk(self, stays: [Stay], problem: Problem) -> Bool {
 
   (@day >= problem.day and @is_during(stays[problem.stay]))
     or stays[problem.stay + 1..].any(stay => @is_during(stay))
+}
+
+// Returns the countries of earlier stays whose area no rule names, for any nationality.
+pub fn Tour.uncounted_places(self) -> List<Place> {
+  @earlier_places.filter(place => not @rules.any((scope, _) => scope.area == place.area))
 }
 
 // Whether the stay is planned, is in this area, and is part of a visit that began on a passport of

@@ -37,6 +37,22 @@ expect_report() {
 
 expect_report 'Player 90: PROBLEM on 2066-12-20' '90 players: 89 cleared, 1 with a problem'
 
+# As many stays again, with 640 flights across the date line. Only the last stay has no rule.
+printf 'nationality,destination,visa\nUK,Japan,no\nUK,USA,no\nUK,Canada,no\n' > rules.csv
+printf 'players,country,arrive,depart\n' > earlier.csv
+mv concerts.csv ../concerts.csv
+printf 'concert,date,country,players\nLima,2666-03-04,Peru,everyone\n' > concerts.csv
+awk 'BEGIN {
+  print "players,country,arrive,depart,date_line"
+  for (year = 2666; year >= 2027; year--) {
+    print "everyone,Japan," year "-03-05," year "-03-05,"
+    print "everyone,USA," year "-03-04," year "-03-04,yes"
+    print "everyone," (year == 2666 ? "Peru," : "Canada,") year "-03-04," year "-03-09,"
+  }
+}' > itinerary.csv
+expect_report 'Player 1: UNKNOWN on 2666-03-04 in Peru' 'Lima (Peru): Player 1;' '90 unknown'
+mv ../concerts.csv .
+
 # One stay and one window that are as long as the calendar.
 printf 'nationality,destination,visa,limits\nUK,Schengen,no,3652424 in 3652425\n' > rules.csv
 printf 'players,country,arrive,depart\n' > earlier.csv
