@@ -175,12 +175,6 @@ proof fn exchange_keeps_working(
         must_choose(stays, rules, later) and stays[at].days.first <= stays[later].days.first
       }
     }
-
-    prove every i in 0..plan.size {
-      if must_choose(stays, rules, i) { serves(stays, visas, next, i, day) }
-    } by {
-      prove serves(stays, visas, plan, i, day) and serves(stays, visas, plan, at, day)
-    }
   }
 }
 
