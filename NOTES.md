@@ -2,6 +2,7 @@
 
 ## Open questions
 - Should a row that has only a note be refused? It's taken for a comment and ignored, as is a row of empty cells. So a trip that's typed only in the `note` column isn't counted. Refusing would rule out headings between rows.
+- How far does the order of rows reach when a player has several marked stays? Each orders just its own two days, unless they arrive on days in a row. Then the stays around all of them are taken in the order of their rows, and are refused if they can't be traveled in it.
 
 ## Rules that must always hold
 1. Arrival and departure days both count, but no date counts twice within one area.
@@ -30,8 +31,8 @@
 - A missing rule is listed even if it comes after the journey's first problem.
 - Of several visas that would do, a multiple-entry one is used first, and then the one that expires soonest. The report names the ones that a cleared player has to use. If none is valid on arrival, it names the one that expires last.
 - A concert is safe if it's in a stay that the player has already finished, even on the problem's date or, across the date line, the day after.
-- Stays are put in order of date, and those with the same dates in the order of their rows. But a player's stays that begin on the arrival date of a marked stay of theirs, or the day after, are in the order of their rows, earlier.csv first. Marked stays that arrive on days in a row make one such group, and other groups are in order of date.
-- Only a marked stay may begin before the one just before it ends, and it needn't. No stay may begin more than a day before any previous stay ends, or before a previous stay in its own area ends. Each is refused as an overlap, and an unmarked one of one day between two areas is told of `date_line` and of side trips.
+- Stays are put in order of date, and those with the same dates in the order of their rows. But a player's stays that begin on the arrival date of a marked stay of theirs, or the day after, are in the order of their rows, earlier.csv first.
+- Only a marked stay may begin before the one just before it ends, and it needn't. No stay may begin more than a day before any previous stay ends, or before a previous stay in its own area ends. Each is refused as an overlap, and for an unmarked one of one day between two areas, the message tells of `date_line` and of splitting a stay around a side trip.
 - Leaving an area one day and arriving in it the next, with no stay between, is refused, since it's unclear whether an entry was spent.
 - An earlier stay is refused if it comes after a planned one, or if neither countries.csv nor rules.csv names its country. A planned stay in such a country is unknown.
 - An earlier stay is also refused if its country's shared area is named by no other country and no rule, since that's how a misspelled area looks. A country has one area, so a list there is refused.

@@ -65,6 +65,6 @@ The tests of those:
 - A mistake is planted in each kind of cell, and has to be refused with its line. A misspelled place or nationality mustn't clear anyone. If an area that's blank or twice misspelled does, the report has to list its country.
 - Every file of four lines that can be made from a few rows, blanks and stray quotes is read. Each line that isn't blank has to be its own row, or the first that can't be has to be refused.
 - The example is damaged at every byte. Either that's refused, or the tour holds just what a second, plain reader finds in the files.
-- A script runs ninety players with 1,920 stays each.
+- A script runs ninety players with 1,920 stays each, with and without flights across the date line.
 
 The proofs are about runs that finish. Indexes and arithmetic that aren't proved are checked as the program runs.
