@@ -1,8 +1,7 @@
 # Notes
 
 ## Open questions
-- Should a row that has only a note be refused? It's taken for a comment and ignored, as is a row of empty cells. So a trip that's typed only in the `note` column isn't counted. Refusing would rule out headings between rows.
-- How far does the order of rows reach when a player has several marked stays? Each orders just its own two days, unless they arrive on days in a row. Then the stays around all of them are taken in the order of their rows, and are refused if they can't be traveled in it.
+None.
 
 ## Rules that must always hold
 1. Arrival and departure days both count, but no date counts twice within one area.
@@ -14,6 +13,8 @@
 7. A mistake in the files is refused, with its line, and is never guessed at or skipped.
 8. Stays that overlap by more than the day of travel are accepted only where a date-line flight is marked.
 9. Every line of the files that isn't blank is read as its own row, or refused.
+10. If a suggested break is written into the files, in the order of travel, they're accepted and the player is cleared.
+11. No break that works misses fewer concerts than the suggested one, and the report never says that none would do when one would.
 
 ## Other rules
 - A player has one journey, which is all of their rows in itinerary.csv. A player with none is "not checked", which isn't cleared.
@@ -32,6 +33,7 @@
 - Of several visas that would do, a multiple-entry one is used first, and then the one that expires soonest. The report names the ones that a cleared player has to use. If none is valid on arrival, it names the one that expires last.
 - A concert is safe if it's in a stay that the player has already finished, even on the problem's date or, across the date line, the day after.
 - Stays are put in order of date, and those with the same dates in the order of their rows. But a player's stays that begin on the arrival date of a marked stay of theirs, or the day after, are in the order of their rows, earlier.csv first.
+- Each marked stay orders just its own two days, but marked stays that arrive on days in a row are ordered together. The stays around all of them are taken in the order of their rows, and are refused if they can't be traveled in it.
 - Only a marked stay may begin before the one just before it ends, and it needn't. No stay may begin more than a day before any previous stay ends, or before a previous stay in its own area ends. Each is refused as an overlap, and for an unmarked one of one day between two areas, the message tells of `date_line` and of splitting a stay around a side trip.
 - Leaving an area one day and arriving in it the next, with no stay between, is refused, since it's unclear whether an entry was spent.
 - An earlier stay is refused if it comes after a planned one, or if neither countries.csv nor rules.csv names its country. A planned stay in such a country is unknown.
@@ -39,5 +41,12 @@
 - The report's last section before the totals lists each country in earlier.csv whose area no rule names, for any nationality. Each is there once, in the order of its first row, spelled as in countries.csv, with its shared area if it has one. The section is left out if it's empty, and changes no verdict and no exit code.
 - A concert is refused if one of its players isn't planned to be in its country on its date.
 - Passport numbers must be unique, and so must the names of one player's visas. Unknown columns and a second rule for the same nationality and destination are refused.
+- A row that has only a note is a comment and is ignored, as is a row of empty cells. So a trip that's typed only in the `note` column isn't counted.
 - A cell with a line break (LF or CR) is refused in any file and column, and in the header, with the line on which its row begins.
 - Only the first mistake in the files is reported, and then there's no report.
+- A break takes one unbroken run, but never all, out of a player's list of planned days. That list is in the order of travel, and has a day of travel once for each of its stays. What's left of a stay keeps its country, passport and date-line mark, even in both parts of a split. Earlier stays never change.
+- A break works if what's left is accepted and cleared in the same order of travel. It doesn't if the stays would only be accepted once they were sorted into another order.
+- A break misses a concert if no planned stay that's left has the player in its country on its date.
+- Of the breaks that work and miss the fewest concerts, the best is one that takes the list's first or last day, then the one that takes the fewest days, and then the one that begins latest.
+- With `--breaks`, a PROBLEM or UNKNOWN block ends with the best break, with "No single break would do.", or, if the list has more than 400 days, with "Too long to search for a break." No verdict, total or exit code changes.
+- "Deputies needed" follows "Concerts at risk", in the same form and order, and is left out if it's empty. It lists a stopped player under the concerts that their best break misses, or under their concerts at risk if they're given no break.
