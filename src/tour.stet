@@ -44,7 +44,7 @@ spec fn comes_after(concert: Concert, problem: Problem, stays: [Stay]) -> Bool {
   }
 }
 
-fn Concert.is_during(self, stay: Stay) -> Bool {
+pub fn Concert.is_during(self, stay: Stay) -> Bool {
   stay.kind is :planned and stay.days.has(@day) and stay.country == @country
 }
 
