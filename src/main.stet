@@ -1,4 +1,4 @@
-// tourcheck FOLDER
+// tourcheck [--breaks] FOLDER
 //
 // Reads a tour's files from the folder, and prints who is cleared to travel.
 import cli
@@ -15,7 +15,10 @@ import ./sheet { Layout }
 // FOLDER has countries.csv, rules.csv, passports.csv, visas.csv, earlier.csv, itinerary.csv and
 // concerts.csv. The exit code is 0 if everyone is cleared, 1 if someone isn't, and 2 if a file has
 // a mistake.
-data Options { folder: cli.File }
+data Options {
+  breaks: Bool,  // suggest the days that each stopped player should sit out
+  folder: cli.File,
+}
 
 Options is cli.Cli { folder as "FOLDER" }
 
@@ -43,11 +46,11 @@ fn main() -> u8 {
   // Once the files are opened, the exit code is 0 only after a report that clears everyone.
   claim result != 0
     or read_files never called
-    or any report.write(_) returned written { written.is_all_clear }
+    or any report.write(_, _) returned written { written.is_all_clear }
 
   // That report is of the files as they were read, and a failure to print it can't exit with 0.
   claim before load.read_tour(given) { read_files returned given }
-  claim before report.write(checked) { load.read_tour returned checked }
+  claim before report.write(checked, _) { load.read_tour returned checked }
   claim result != 0 or read_files never called or io.with_stdout returned _
 
   options = cli.read<Options>("tourcheck") catch e { return cli.report(e) }
@@ -56,7 +59,7 @@ fn main() -> u8 {
     return complain(2, "{e.source.file}:{e.source.line}: {e.message}")
   }
 
-  findings = report.write(plan)
+  findings = report.write(plan, with_breaks: options.breaks)
   io.with_stdout(add => add(findings.text)) catch e {
     return complain(3, "the report is incomplete: {e.unquoted()}")
   }

@@ -1,21 +1,31 @@
 // The report that the tour manager reads.
 import printf
 import unicode
+import ./breaks { Advice, PlannedDay }
 import ./days { date_of }
 import ./explain
+import ./journey { Journey }
+import ./stays { Stay }
 import ./tour { Concert, Player, Stop, Tour, Verdict }
 import ./trips { Contribution, contributions }
 import ./visas { Spending }
 
 pub data Report { text: Text, is_all_clear: Bool }
 
-data Finding { player: read Player, verdict: Verdict }
+// Only a stopped player has advice, and only if breaks were asked for.
+data Finding { player: read Player, verdict: Verdict, advice: Advice? }
 
-pub fn write(plan: Tour) -> Report {
+pub fn write(plan: Tour, with_breaks: Bool = false) -> Report {
   claim result.is_all_clear
     == every player in plan.players { player.verdict(plan.rules) is :cleared(_) }
 
-  findings = plan.players.map(player => Finding { player, verdict: player.verdict(plan.rules) })
+  findings = plan.players.map(player => {
+    verdict = player.verdict(plan.rules)
+    wants_advice = with_breaks and verdict is :stopped(_)
+    advice: Advice? = if wants_advice { breaks.advise(player, plan.rules) } else { none }
+    Finding { player, verdict, advice }
+  })
+
   is_all_clear = findings.all(finding => finding.verdict is :cleared(_))
   Report { text: layout(plan, findings), is_all_clear }
 }
@@ -27,14 +37,13 @@ fn layout(plan: Tour, findings: [Finding]) -> Text {
     match finding.verdict {
       :cleared(spent) => cleared.push(cleared_line(player, spent))
       :no_itinerary => blocks.push(["{player.name}: NOT CHECKED, with no stay in itinerary.csv"])
-      :stopped(stop) => blocks.push(stop_lines(player, stop))
+      :stopped(stop) => blocks.push(stop_lines(player, stop, finding.advice))
     }
   }
 
   blocks.push(section("Missing rules", missing_rule_lines(plan)))
-  blocks.push(
-    section("Concerts at risk", plan.concerts.filter_map(concert => risk_line(concert, findings)))
-  )
+  blocks.push(section("Concerts at risk", concert_lines(plan.concerts, findings, may_miss)))
+  blocks.push(section("Deputies needed", concert_lines(plan.concerts, findings, needs_deputy)))
   blocks.push(section("Cleared", cleared))
   uncounted = plan.uncounted_places().map(place => place_name(place.country, place.area))
   blocks.push(section("Earlier stays that no rule counts", uncounted))
@@ -55,7 +64,7 @@ fn section(title: Str, lines: [Text]) -> List<Text> {
   all
 }
 
-fn stop_lines(player: Player, stop: Stop) -> List<Text> {
+fn stop_lines(player: Player, stop: Stop, advice: Advice?) -> List<Text> {
   problem = stop.problem
   label = if problem.cause is :no_rule(_) { "UNKNOWN" } else { "PROBLEM" }
   stay = player.journey.stays[problem.stay]
@@ -76,10 +85,34 @@ fn stop_lines(player: Player, stop: Stop) -> List<Text> {
     section("Concerts at risk", concert_rows)
   }
 
+  if advice is some(given) { details += advice_lines(player.journey, given) }
+
   var lines: List<Text> = ["{player.name}: {label} on {date_of(problem.day)} in {place}"]
   for line in details { lines.push("  {line}") }
   lines
 }
+
+fn advice_lines(route: Journey, advice: Advice) -> List<Text> {
+  match advice {
+    :no_break => ["No single break would do."]
+    :too_long => ["Too long to search for a break."]
+    :best(found) => {
+      var lines = List<Text>()
+      if found.leave is some(last) { lines.push("Leave {day_name(route, last)}") }
+      if found.join is some(first) { lines.push("Join in {day_name(route, first)}") }
+      for use in visa_uses(found.left, found.spent) { lines.push("Use {use}") }
+      for concert in found.missed { lines.push("Miss {concert_name(concert)}") }
+      section("Best break", lines)
+    }
+  }
+}
+
+fn day_name(route: Journey, planned: PlannedDay) -> Text {
+  stay = route.stays[planned.stay]
+  "{stay.country} on {date_of(planned.day)} ({row_name(stay)})"
+}
+
+fn row_name(stay: Stay) -> Text { "{stay.source.file}:{stay.source.line}" }
 
 fn place_name(country: Str, area: Str) -> Text {
   if country == area { country } else { "{country} ({area})" }
@@ -96,7 +129,7 @@ fn trip_cells(found: Contribution, has_shares: Bool) -> List<Text> {
     :part_of_visit => if has_shares { cells.push("") }
   }
 
-  cells.push("{stay.source.file}:{stay.source.line}")
+  cells.push(row_name(stay))
   if stay.trip is some(name) { cells.push(name) }
   cells
 }
@@ -110,26 +143,48 @@ fn missing_rule_lines(plan: Tour) -> List<Text> {
     .map((scope, names) => "{scope.nationality} passports in {scope.area}: {names.join("; ")}")
 }
 
-fn risk_line(concert: Concert, findings: [Finding]) -> Text? {
-  var names = List<Text>()
-  for finding in findings {
-    if finding.verdict is :stopped(stop) and stop.at_risk.has(concert) {
-      names.push(finding.player.name)
+// Returns a line for each concert that anyone is listed under.
+fn concert_lines(
+  concerts: [Concert],
+  findings: [Finding],
+  is_listed: fn(Finding, Concert) -> Bool,
+) -> List<Text> {
+  concerts.filter_map(concert => {
+    var names = List<Text>()
+    for finding in findings {
+      if is_listed(finding, concert) { names.push(finding.player.name) }
     }
-  }
 
-  if names.is_empty() { none } else { "{concert_name(concert)}: {names.join("; ")}" }
+    if names.is_empty() { none } else { "{concert_name(concert)}: {names.join("; ")}" }
+  })
+}
+
+fn may_miss(finding: Finding, concert: Concert) -> Bool {
+  finding.verdict is :stopped(stop) and stop.at_risk.has(concert)
+}
+
+fn needs_deputy(finding: Finding, concert: Concert) -> Bool {
+  match finding.advice {
+    none => false
+    some(:best(found)) => found.missed.has(concert)
+    some(:no_break | :too_long) => may_miss(finding, concert)
+  }
 }
 
 // A player with a choice of visas is only cleared if they use the ones that the check did.
-fn cleared_line(player: Player, spent: Spending) -> Text {
+fn visa_uses(route: Journey, spent: Spending) -> List<Text> {
   var uses_of_visas = List<Text>()
-  for at, stay in player.journey.stays {
+  for at, stay in route.stays {
     if stay.kind is :planned and spent[at] is some(visa) {
-      uses_of_visas.push("visa {player.journey.visas[visa].name} on {date_of(stay.days.first)}")
+      uses_of_visas.push("visa {route.visas[visa].name} on {date_of(stay.days.first)}")
     }
   }
 
+  uses_of_visas
+}
+
+fn cleared_line(player: Player, spent: Spending) -> Text {
+  uses_of_visas = visa_uses(player.journey, spent)
   if uses_of_visas.is_empty() {
     player.name
   } else {
