@@ -203,7 +203,7 @@ fn World.scramble_rows(edit self) {
 }
 
 // Whether NOTES.md lets this leg come next.
-fn Person.has_room_for(self, leg: Leg) -> Bool {
+pub fn Person.has_room_for(self, leg: Leg) -> Bool {
   last = @legs.last() else return true
   if last.area() == leg.area() and leg.arrive == last.depart + 1 { return false }
   (leg.is_marked or leg.arrive >= last.depart) and @legs.all(other => {
