@@ -73,17 +73,33 @@ fn PlannedDay.is_at(self, concert: Concert, stays: [Stay]) -> Bool {
 fn best_run(route: Journey, rules: Rules, days: [PlannedDay], chances: [Run]) -> Run? {
   var best: (Rank, Run)? = none
   for last in reverse 0..days.size {
+    // If the player is stopped after one break, then leaving later and joining on the same day
+    // can't help, since it only adds days. But that holds only if joining begins a new visit.
+    var is_too_late = false
     for first in 0..last + 1 {
       if first == 0 and last == days.size - 1 { continue }
       run = Run { first, last }
+      is_clean = not may_continue_visit(days, run)
+      if is_too_late and is_clean { continue }
+
       its_rank = rank(run, days.size, chances)
       if best is some((to_beat, _)) and to_beat <= its_rank { continue }
       left = journey_left(route, days, run) else continue
-      if left.check(rules).problem is none { best = (its_rank, run) }
+      if left.check(rules).problem is none {
+        best = (its_rank, run)
+      } else if is_clean {
+        is_too_late = true
+      }
     }
   }
 
   (try best).1
+}
+
+// Whether the stay that's joined might be part of a visit that began before the break, and so be on
+// that visit's passport and visa. With no day to leave on, that could be an earlier stay's visit.
+fn may_continue_visit(days: [PlannedDay], run: Run) -> Bool {
+  run.last + 1 < days.size and (run.first == 0 or days[run.first - 1].day == days[run.last + 1].day)
 }
 
 type Rank = (Int, Bool, Int, Int)

@@ -68,6 +68,14 @@ test "taking out a side trip may join two visits into one" {
   expect after_break(route, five_days, [("FR", 1), ("DE", 20)]).0 == [route[0], route[2]]
 }
 
+test "a break that fails by continuing a visit doesn't rule out leaving later" {
+  // Straight from France, Germany is part of a visit on the British passport, and lasts too long.
+  germany = Stay { ..irish(stay_in("DE", 4, 20)), is_across_date_line: true }
+  route = [stay_in("FR", 1, 4), stay_in("JP", 4, 5), stay_in("US", 5, 5), germany]
+  expect after_break(route, five_days, [("FR", 4), ("JP", 5), ("DE", 4), ("DE", 20)])
+    == ([route[0], route[1], germany], [])
+}
+
 test "what's left has to be accepted in the same order" {
   // Without the flight, the files would be read as Canada and then Japan.
   route = [stay_in("JP", 5, 5), marked_in("US", 4, 4), stay_in("CA", 4, 4)]
