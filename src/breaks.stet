@@ -34,7 +34,7 @@ pub fn advise(player: Player, rules: Rules) -> Advice {
   :best(Break {
     leave: days[..run.first].last(),
     join: days[run.last + 1..].first(),
-    spent: left.check(rules).spent,
+    spent: left.clearance(rules) else panic("the best break works"),
     missed: player.concerts.filter(concert => not left.stays.any(stay => concert.is_during(stay))),
     left,
   })
@@ -85,7 +85,7 @@ fn best_run(route: Journey, rules: Rules, days: [PlannedDay], chances: [Run]) ->
       its_rank = rank(run, days.size, chances)
       if best is some((to_beat, _)) and to_beat <= its_rank { continue }
       left = journey_left(route, days, run) else continue
-      if left.check(rules).problem is none {
+      if left.clearance(rules) is not none {
         best = (its_rank, run)
       } else if is_clean {
         is_too_late = true

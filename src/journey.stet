@@ -1,12 +1,14 @@
 // Follows one player's journey as far as its first problem.
-part proofs/journey
+part proofs/journey, proofs/shorter
 
-import ./days { Day, DayCount, Limit, Span, is_within }
+import time
+import ./days { Day, DayCount, Limit, Span, dates_there, is_within, was_there }
 import ./entry_rules { Rule, Rules, Scope, scope_of }
 import ./passports
 import ./stays {
   Stay, are_overlaps_marked, entry_of, first_change_of_visa, first_conflict, follows_rows,
-  has_one_visa_a_visit, is_in_order, last_day, sort_for_travel, visit_days, visit_end, visit_start,
+  has_one_visa_a_visit, is_entry, is_in_order, last_day, sort_for_travel, visit_days, visit_end,
+  visit_start,
 }
 import ./visas {
   Spending, Visa, best_choice_goes_as_far, must_choose, cover_fault, is_covered, is_spent_fairly,
@@ -148,6 +150,33 @@ pub fn Journey.check(self, rules: Rules) -> Outcome {
   }
 
   Outcome { spent, problem: none }
+}
+
+// Whether the rules allow each day of each planned stay, on this choice of visas.
+pub spec fn is_cleared_on(journey: Journey, rules: Rules, spent: [Size?]) -> Bool {
+  is_spent_fairly(journey.stays, rules, spent)
+    and every at in 0..journey.stays.size { is_clear(journey, rules, spent, at) }
+}
+
+pub spec fn can_be_cleared(journey: Journey, rules: Rules) -> Bool {
+  any spent: Spending { is_cleared_on(journey, rules, spent) }
+}
+
+// Returns the visas that the player is cleared on, if they are.
+pub fn Journey.clearance(self, rules: Rules) -> Spending? {
+  claim match result {
+    some(spent) => is_cleared_on(self, rules, spent)
+    none => not can_be_cleared(self, rules)
+  }
+
+  outcome = @check(rules)
+  prove every other: Spending {
+    if is_cleared_on(self, rules, other) { outcome.problem is none }
+  } by {
+    problem_is_unavoidable(self, rules, other)
+  }
+
+  if outcome.problem is none { outcome.spent } else { none }
 }
 
 // A reported problem is real: whichever visas the player used, they couldn't get past it.
