@@ -1,11 +1,9 @@
 // Finds the stretch of a journey that a stopped player should sit out, to be cleared for the rest.
 part proofs/breaks
 
-import ./days { Day, Span, calendar_days }
+import ./days { Day, Span }
 import ./entry_rules { Rules }
-import ./journey {
-  Journey, can_be_cleared, is_cleared_on, leaves_sooner, leaving_sooner_is_cleared,
-}
+import ./journey { Journey, can_be_cleared, is_cleared_on, leaving_sooner_is_cleared }
 import ./stays { Stay, first_conflict, is_entry, is_in_order }
 import ./tour { Concert, Player, is_played_in }
 import ./visas { Spending }
@@ -91,8 +89,6 @@ fn planned_days(stays: [Stay]) -> List<PlannedDay> {
 
   var days = List<PlannedDay>()
   for at, stay in stays {
-    invariant lists_days_before(days, stays, at, -calendar_days)
-
     if stay.kind is not :planned { continue }
     for day in stay.days.first..stay.days.last + 1 {
       invariant lists_days_before(days, stays, at, day)
@@ -127,7 +123,6 @@ fn best_run(route: Journey, rules: Rules, days: [PlannedDay], chances: [Run]) ->
 
   var best: (Rank, Run)? = none
   for last in reverse 0..days.size {
-    invariant is_best_of(best?.1, route, rules, days, chances, last, 0)
     invariant if best is some((its_rank, run)) { its_rank.0 == misses(run, chances) }
 
     // If the player is stopped after one break, then leaving later and joining on the same day
@@ -135,7 +130,6 @@ fn best_run(route: Journey, rules: Rules, days: [PlannedDay], chances: [Run]) ->
     var is_too_late = false
     for first in 0..last + 1 {
       invariant is_best_of(best?.1, route, rules, days, chances, last + 1, first)
-      invariant if best is some((its_rank, run)) { its_rank.0 == misses(run, chances) }
       invariant if is_too_late { fails_from(route, rules, days, first, last) }
 
       if first == 0 and last == days.size - 1 { continue }

@@ -1,8 +1,7 @@
 // Follows one player's journey as far as its first problem.
 part proofs/journey, proofs/shorter
 
-import time
-import ./days { Day, DayCount, Limit, Span, dates_there, is_within, was_there }
+import ./days { Day, DayCount, Limit, Span, is_within }
 import ./entry_rules { Rule, Rules, Scope, scope_of }
 import ./passports
 import ./stays {

@@ -132,40 +132,14 @@ proof fn run_misses(stays: [Stay], days: [PlannedDay], run: Run, concert: Concer
 
   from = days[run.first]
   to = days[run.last]
-  if chance.first < run.first {
-    day_before_is_kept(stays, from, days[chance.first], concert)
-  } else if run.last < chance.last {
-    day_after_is_kept(stays, to, days[chance.last], concert)
-  } else {
+  if run.first <= chance.first and chance.last <= run.last {
     prove every at, stay in stays {
       if is_played_in(concert, stay) {
         not is_before(PlannedDay { stay: at, day: concert.day }, from)
           and not is_before(to, PlannedDay { stay: at, day: concert.day })
       }
-    } by {
-      prove days.has(PlannedDay { stay: at, day: concert.day })
     }
-
-    prove is_missed(concert, kept_before(stays, from))
-    prove is_missed(concert, kept_after(stays, to))
   }
-}
-
-proof fn day_before_is_kept(stays: [Stay], from: PlannedDay, kept: PlannedDay, concert: Concert) {
-  require is_planned(from, stays), is_planned(kept, stays), is_before(kept, from)
-  require is_at(kept, concert, stays)
-  claim not is_missed(concert, kept_before(stays, from))
-
-  prove is_played_in(concert, kept_before(stays, from)[kept.stay])
-}
-
-proof fn day_after_is_kept(stays: [Stay], to: PlannedDay, kept: PlannedDay, concert: Concert) {
-  require is_planned(to, stays), is_planned(kept, stays), is_before(to, kept)
-  require is_at(kept, concert, stays)
-  claim not is_missed(concert, kept_after(stays, to))
-
-  after = kept_after(stays, to)
-  prove is_played_in(concert, after[kept.stay + after.size - stays.size])
 }
 
 proof fn counts_misses(
@@ -266,13 +240,13 @@ proof fn later_run_fails(
   require is_left(left, route, days[run.first], days[run.last]), not can_be_cleared(left, rules)
   claim not works(route, rules, days[later.first], days[later.last])
 
+  // Both runs end at the same border, so what the first leaves is the later's, but leaving sooner.
   joins_at_border(route.stays, days, run)
   joins_at_border(route.stays, days, later)
   join = kept_before(route.stays, days[run.first]).size
   prove every long: Journey {
     if is_left(long, route, days[later.first], days[later.last]) { not can_be_cleared(long, rules) }
   } by {
-    prove leaves_sooner(left.stays, long.stays, join)
     leaving_sooner_is_cleared(left, long, rules, join)
   }
 }

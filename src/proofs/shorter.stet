@@ -30,8 +30,6 @@ pub proof fn leaving_sooner_is_cleared(short: Journey, long: Journey, rules: Rul
     prove every at in 0..short.stays.size { is_clear(short, rules, kept, at) } by {
       stay_is_still_clear(short, long, rules, join, spent, kept, at)
     }
-
-    prove is_cleared_on(short, rules, kept)
   }
 }
 
@@ -70,17 +68,6 @@ proof fn kept_visas_are_fair(
 ) {
   require keeps_visas(short, long, join, spent, kept), is_spent_fairly(long, rules, spent)
   claim is_spent_fairly(short, rules, kept)
-
-  prove every at, stay in short {
-    if is_entry(short, at) and stay.kind is :earlier(recorded) {
-      kept[at] == recorded
-    } else {
-      must_choose(short, rules, at) or kept[at] is none
-    }
-  } by {
-    is_same_stay(short, long, join, at)
-    prove kept[at] == spent[origin(short, long, join, at)]
-  }
 }
 
 proof fn visit_starts_alike(short: [Stay], long: [Stay], join: Size, at: Size) {
@@ -89,7 +76,6 @@ proof fn visit_starts_alike(short: [Stay], long: [Stay], join: Size, at: Size) {
   claim visit_start(long, origin(short, long, join, at))
     == origin(short, long, join, visit_start(short, at))
 
-  is_same_stay(short, long, join, at)
   if not is_entry(short, at) { visit_starts_alike(short, long, join, at - 1) }
 }
 
@@ -98,11 +84,9 @@ proof fn visit_ends_no_later(short: [Stay], long: [Stay], join: Size, at: Size) 
   require leaves_sooner(short, long, join), at < short.size
   claim last_day(short, at) <= last_day(long, origin(short, long, join, at))
 
-  is_same_stay(short, long, join, at)
   if is_entry(short, at + 1) {
     visit_outlasts_stay(long, origin(short, long, join, at))
   } else {
-    is_same_stay(short, long, join, at + 1)
     visit_ends_no_later(short, long, join, at + 1)
   }
 }
@@ -113,17 +97,6 @@ proof fn visit_outlasts_stay(stays: [Stay], at: Size) {
   claim stays[at].days.last <= last_day(stays, at)
 
   if not is_entry(stays, at + 1) { visit_outlasts_stay(stays, at + 1) }
-}
-
-proof fn fewer_dates(few: [Span], many: [Span], first: Int, last: Int) {
-  decreases max(last - first + 1, 0)
-  require every day in first..=last {
-    if was_there(few, day) { was_there(many, day) }
-  }
-
-  claim dates_there(few, first, last) <= dates_there(many, first, last)
-
-  if first <= last { fewer_dates(few, many, first, last - 1) }
 }
 
 proof fn limit_is_still_kept(
@@ -145,17 +118,7 @@ proof fn limit_is_still_kept(
     }
   } by {
     is_same_stay(short.stays, long.stays, join, at)
-    prove long.spans_in(area).has(long.stays[origin(short.stays, long.stays, join, at)].days)
   }
-
-  fewer_dates(short.spans_in(area), long.spans_in(area), day - limit.window + 1, day)
-}
-
-proof fn months_have_still_passed(sooner: Day, later: Day, months: Int, to: Day) {
-  require sooner <= later, passports.have_months_passed(later, months, to)
-  claim passports.have_months_passed(sooner, months, to)
-
-  time.epoch_day_is_monotonic(time.Date.from_day_number(later), time.Date.from_day_number(sooner))
 }
 
 proof fn visa_still_covers(
@@ -176,11 +139,7 @@ proof fn visa_still_covers(
 
   claim is_covered(short, held, kept, entry, day)
 
-  is_same_stay(short, long, join, entry)
-  prove kept[entry] == spent[same]
-  if entry < join {
-    prove kept[..entry + 1] == spent[..same + 1]
-  } else {
+  if entry >= join {
     back = join + long.size - short.size
     prove kept[..entry + 1] == spent[..join] + spent[back..same + 1]
     prove spent[..same + 1] == spent[..join] + spent[join..back] + spent[back..same + 1]
@@ -201,7 +160,6 @@ proof fn stay_is_still_clear(
   require is_clear(long, rules, spent, origin(short.stays, long.stays, join, at))
   claim is_clear(short, rules, kept, at)
 
-  is_same_stay(short.stays, long.stays, join, at)
   stay = short.stays[at]
   if stay.kind is :planned {
     prove every day in stay.days.first..=stay.days.last {
@@ -232,18 +190,10 @@ proof fn day_is_still_allowed(
   claim is_allowed(short, rules, kept, at, day)
 
   entry = visit_start(short.stays, at)
-  is_same_stay(short.stays, long.stays, join, entry)
   visit_starts_alike(short.stays, long.stays, join, at)
   visit_ends_no_later(short.stays, long.stays, join, at)
   Stay { passport, area, .. } = short.stays[entry]
   if rules.get(Scope { nationality: passport.nationality, area }) is some(rule) {
-    months_have_still_passed(
-      short.stays[visit_end(short.stays, at)].days.last,
-      long.stays[visit_end(long.stays, same)].days.last,
-      rule.passport.months_after_exit,
-      passport.valid.last,
-    )
-
     if rule.needs_visa {
       visa_still_covers(short.stays, long.stays, long.visas, join, spent, kept, entry, day)
     }
