@@ -21,6 +21,20 @@ The report begins:
 
 It ends with the rules that are missing, the players at risk for each concert, who is cleared, and the earlier stays that no rule counts. The exit code is 0 if everyone is cleared, 1 if someone isn't, 2 if a file is missing or has a mistake, and 3 if the report couldn't be written, or 141 if the pipe that it went to was closed.
 
+## Finding a break
+    tmp/tourcheck --breaks example
+
+This adds each stopped player's best break to the report: the one stretch to sit out that gets them cleared and misses the fewest concerts. Elisa Prado's block then ends:
+
+      Best break:
+        Leave Germany on 2027-03-08 (itinerary.csv:3)
+        Join in Italy on 2027-03-10 (itinerary.csv:5)
+        Miss 2027-03-09  Belgrade (Serbia)
+
+`Leave` is the last day that's kept before the break, and `Join` is the first after it. `Use` lines name the visas to travel on. Ties go to a break at either end of the journey, then to the shortest, and then to the latest. If no break works, or the player has more than 400 planned days, the block says so. A day of travel counts once for each of its stays. "Deputies needed" lists who would miss each concert, and a player with no break is listed under their concerts at risk.
+
+**A break is taken to be spent outside every area.** If the player would wait somewhere that has a rule, add that stay and check again. A break is only a suggestion, and changes no verdict, total or exit code. To take it, change the player's stays, write them in the order of travel, and take the player out of the concerts that it misses. What's left of a stay keeps its passport and its `date_line`, even in both parts of a split.
+
 ## The files
 Copy example/ and edit it in a spreadsheet. Save as CSV in UTF-8, with dates written as 2027-03-31. All seven files have to be there, even if one has only its header. Columns in *italics* may be blank or left out, and any file may have a `note` column. No cell may have a line break in it, not even a note. Case doesn't matter in names, and a list in a cell has semicolons between its items.
 
@@ -51,6 +65,7 @@ Proved, for any journey once it has been read:
 - **Concerts.** A player's concerts at risk are exactly those from the problem's day on in its stay, and those in later stays, whatever their dates.
 - **Trips.** For a rolling limit, the trips that contribute are the area's stays so far that reach into the window. For a visa that's used up, they're this entry, each one before it that spent a visa which it could have used, and each that took a visa which one of those could have used instead. For a visa that expires, they're the visit's stays so far, and the same chain of entries for the visas that last longer. Otherwise they're the visit's stays so far, or all of them for a passport. The days that they add come to the count that broke the limit.
 - **Missing rules.** A player is listed under a nationality and destination exactly when one of their planned stays needs that rule and it wasn't supplied.
+- **Breaks.** What a suggested break leaves is the journey less one run of its planned days, and not all of them. Those stays are accepted in that order, each of their planned days is allowed on the visas that were chosen, and the missed concerts are exactly those that they don't reach. No break that's accepted in its order, and could be cleared on any choice of visas, misses fewer. The answer is that none would do only if none would, and that it's too long to search exactly when there are more than 400 planned days.
 
 Proved of the command:
 - Each row of earlier.csv and itinerary.csv becomes a stay, with its dates and its date-line mark, in the journey of each player that it's read as naming. Each row of concerts.csv becomes a concert of each of its players. No player or visa is lost once it has been read.
@@ -59,12 +74,14 @@ Proved of the command:
 The proofs stop at both ends of the program. These are only tested:
 - **Reading.** Splitting a file into rows and cells, reading a cell, and refusing a mistake with its line. That includes which players, passport, country and area a row names, which visa an earlier stay is taken to have used, the rules and documents themselves, and that a journey gets no stay that isn't the player's. It's only tested too that stays reach a journey in the order of their rows, earlier.csv first, and that rows away from a marked flight are accepted out of order.
 - **The report's text.** That includes its sentences and totals, the players listed for each concert, the visas printed under "Cleared", the earlier stays that no rule counts, how the days are shared among the trips, and which of one day's several problems is given.
+- **Showing a break.** That only stopped players are given one, how ties are settled, that the `Leave`, `Join`, `Use` and `Miss` lines describe the break that was found, and who is listed under "Deputies needed".
 
 The tests of those:
 - The report is compared with a slow model that tries every choice of visa, on thousands of made-up tours of up to four players. Each cleared journey is made again on the visas that the report names. The trips that are listed for a visa's problem have to bring it about by themselves.
+- Breaks are compared with a slow model that lists and sorts them all, on 2,000 made-up tours. Each is written back into the files, which have to be accepted and to clear the player on the visas that it names.
 - A mistake is planted in each kind of cell, and has to be refused with its line. A misspelled place or nationality mustn't clear anyone. If an area that's blank or twice misspelled does, the report has to list its country.
 - Every file of four lines that can be made from a few rows, blanks and stray quotes is read. Each line that isn't blank has to be its own row, or the first that can't be has to be refused.
 - The example is damaged at every byte. Either that's refused, or the tour holds just what a second, plain reader finds in the files.
-- A script runs ninety players with 1,920 stays each, with and without flights across the date line.
+- A script runs ninety players with 1,920 stays each, with and without flights across the date line. Another times `--breaks` for ninety stopped players with 30 stays each, and with 400 planned days each.
 
 The proofs are about runs that finish. Indexes and arithmetic that aren't proved are checked as the program runs.
