@@ -1,7 +1,7 @@
 # Notes
 
 ## Open questions
-None.
+- A break can put off a stay's arrival until a renewal has been issued. If the row names no passport, which one is the rest of that stay on? It's taken to be the renewal, since that's how the row is read once its dates are changed, and rules 10 and 11 would fail otherwise. So the best break may differ from the one that's found with the passports named by hand, though the verdict and the first problem never do.
 
 ## Rules that must always hold
 1. Arrival and departure days both count, but no date counts twice within one area.
@@ -15,6 +15,8 @@ None.
 9. Every line of the files that isn't blank is read as its own row, or refused.
 10. If a suggested break is written into the files, in the order of travel, they're accepted and the player is cleared.
 11. No break that works misses fewer concerts than the suggested one, and the report never says that none would do when one would.
+12. Where the dates choose a player's passports, the player gets the same verdict and the same first problem as if those passports had been named by hand.
+13. Files that have nothing under `replaces` get the same answers as if there were no such column.
 
 ## Other rules
 - A player has one journey, which is all of their rows in itinerary.csv. A player with none is "not checked", which isn't cleared.
@@ -41,10 +43,13 @@ None.
 - The report's last section before the totals lists each country in earlier.csv whose area no rule names, for any nationality. Each is there once, in the order of its first row, spelled as in countries.csv, with its shared area if it has one. The section is left out if it's empty, and changes no verdict and no exit code.
 - A concert is refused if one of its players isn't planned to be in its country on its date.
 - Passport numbers must be unique, and so must the names of one player's visas. Unknown columns and a second rule for the same nationality and destination are refused.
+- A stay is on the passport that its row names, even one that has been replaced. If the row names none of a player's, all of theirs have to be one chain of renewals. The stay is then on the newest that was issued on or before its arrival date, expired or not, or on the oldest if none was.
+- A visit keeps the passport of its first stay, even if a renewal is issued before it ends, and a visa stays in the passport that visas.csv gives.
+- A row of passports.csv is refused if the passport under `replaces` isn't in the file, is another player's, has another nationality, wasn't issued on an earlier date, or is already replaced by a row above. These are looked for in the order of the rows, after the rest of passports.csv and before visas.csv.
 - A row that has only a note is a comment and is ignored, as is a row of empty cells. So a trip that's typed only in the `note` column isn't counted.
 - A cell with a line break (LF or CR) is refused in any file and column, and in the header, with the line on which its row begins.
 - Only the first mistake in the files is reported, and then there's no report.
-- A break takes one unbroken run, but never all, out of a player's list of planned days. That list is in the order of travel, and has a day of travel once for each of its stays. What's left of a stay keeps its country, passport and date-line mark, even in both parts of a split. Earlier stays never change.
+- A break takes one unbroken run, but never all, out of a player's list of planned days. That list is in the order of travel, and has a day of travel once for each of its stays. What's left of a stay keeps its country, its date-line mark and any passport that its row names, even in both parts of a split. If the row names none, each part is on the passport that its own arrival date gives. Earlier stays never change.
 - A break works if what's left is accepted and cleared in the same order of travel. It doesn't if the stays would only be accepted once they were sorted into another order.
 - A break misses a concert if no planned stay that's left has the player in its country on its date.
 - Of the breaks that work and miss the fewest concerts, the best is one that takes the list's first or last day, then the one that takes the fewest days, and then the one that begins latest.
