@@ -8,6 +8,7 @@ import ./visas { Entries, Visa }
 pub const passports_file = Layout {
   file: "passports.csv",
   required: ["player", "passport", "nationality", "issued", "expires"],
+  optional: ["replaces"],
 }
 
 pub const visas_file = Layout {
@@ -24,12 +25,15 @@ pub type Roster {
   pub readonly members: List<Member> = [],
   positions: Map<Text, Size> = Map(),
   by_number: Map<Text, Held> = Map(),
+  replaced_by: Map<Text, Text> = Map(),  // Both numbers are spelled as in their own rows.
 }
 
 pub fn Roster.read(passports: Str, visas: Str, edit atlas: Atlas) -> Roster {
   var roster = Roster {}
-  for row in passports_file.rows(passports) { roster.add_passport(row, edit atlas) }
+  rows = passports_file.rows(passports)
+  for row in rows { roster.add_passport(row, edit atlas) }
   if roster.members.is_empty() { fail passports_file.mistake(1, "there are no players") }
+  for row in rows { roster.add_renewal(row) }
   for row in visas_file.rows(visas) { roster.add_visa(row, edit atlas) }
   roster
 }
@@ -50,6 +54,31 @@ fn Roster.add_passport(edit self, row: Row, edit atlas: Atlas) {
   if holder == @members.size { @members.push(Member { name }) }
   @members[holder].passports.push(passport)
   @by_number[key_of(number)] = Held { holder, passport }
+}
+
+// A renewal may be above the passport that it replaces, so they all have to be added first.
+fn Roster.add_renewal(edit self, row: Row) {
+  number = row.cell("replaces") else return
+  Held { holder, passport: renewal } = @find_passport(row, row.text("passport"))
+  Held { holder: owner, passport: replaced } = @find_passport(row, number)
+  refusal = "passport {renewal.number} can't replace {replaced.number}"
+  if owner != holder {
+    fail row.mistake("{refusal}, which is {@members[owner].name}'s")
+  }
+
+  if replaced.nationality != renewal.nationality {
+    fail row.mistake("{refusal}, whose nationality is {replaced.nationality}")
+  }
+
+  if replaced.valid.first >= renewal.valid.first {
+    fail row.mistake("{refusal}, which wasn't issued before it")
+  }
+
+  if @replaced_by.get(replaced.number) is some(other) {
+    fail row.mistake("{refusal}, which {other} already replaces")
+  }
+
+  @replaced_by[replaced.number] = renewal.number
 }
 
 fn Roster.add_visa(edit self, row: Row, edit atlas: Atlas) {

@@ -67,3 +67,52 @@ test "the choice of a passport is never guessed" {
   expect passports_for("Bo,B1; B2") == "Bo can only enter on one passport"
   expect passports_for("Cy,B1") == "passport B1 is Bo's, who isn't in this row"
 }
+
+// Each row ends with "replaces".
+fn renewed_roster(rows: [Str], visa_rows: Str = "") -> Roster {
+  var atlas = Atlas.read("country,area", "nationality,destination,visa")
+  Roster.read(
+    "player,passport,nationality,issued,expires,replaces\n{rows.join("\n")}",
+    "visa,passport,destination,from,until,entries\n{visa_rows}",
+    edit atlas,
+  )
+}
+
+fn renewal_mistake(rows: [Str], visa_rows: Str = "") -> Text {
+  _ = renewed_roster(rows, visa_rows) catch e { return "{e.source.line}: {e.message}" }
+  "no mistake"
+}
+
+const anns_first = "Ann,A1,UK,2020-01-01,2030-01-01,"
+
+test "a renewal may come in any order and any case" {
+  expect renewal_mistake(["ANN,A2,uk,2020-01-02,2030-01-01,a1", anns_first]) == "no mistake"
+}
+
+test "a passport only replaces an older one of the same player and nationality" {
+  expect renewal_mistake([anns_first, "Ann,A2,UK,2027-01-01,2037-01-01,A9"])
+    == "3: there's no passport A9 in passports.csv"
+  expect renewal_mistake([anns_first, "Bo,B1,UK,2027-01-01,2037-01-01,A1"])
+    == "3: passport B1 can't replace A1, which is Ann's"
+  expect renewal_mistake([anns_first, "Ann,A2,Ireland,2027-01-01,2037-01-01,A1"])
+    == "3: passport A2 can't replace A1, whose nationality is UK"
+  expect renewal_mistake([anns_first, "Ann,A2,UK,{each("2020-01-01", "2019-12-31")},2037-01-01,A1"])
+    == "3: passport A2 can't replace A1, which wasn't issued before it"
+}
+
+test "renewals can't fork or go round in a circle" {
+  second = "Ann,A2,UK,2027-01-01,2037-01-01,A1"
+  expect renewal_mistake([second, anns_first, "Ann,A3,UK,2026-01-01,2036-01-01,a1"])
+    == "4: passport A3 can't replace A1, which A2 already replaces"
+  expect renewal_mistake(["Ann,A1,UK,2020-01-01,2030-01-01,A1"])
+    == "2: passport A1 can't replace A1, which wasn't issued before it"
+  expect renewal_mistake([second, "Ann,A1,UK,2020-01-01,2030-01-01,A2"])
+    == "3: passport A1 can't replace A2, which wasn't issued before it"
+}
+
+test "renewals are checked row by row, after the rest of their file and before the visas" {
+  wrong = "Bo,B1,UK,2027-01-01,2037-01-01,A1"
+  expect renewal_mistake([wrong, anns_first, anns_first]) == "4: there's already a passport A1"
+  expect renewal_mistake([anns_first, wrong, "Ann,A2,UK,2027-01-01,2037-01-01,A9"], "V,Z9")
+    == "3: passport B1 can't replace A1, which is Ann's"
+}
