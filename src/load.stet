@@ -2,7 +2,7 @@
 import ./atlas { Atlas, Place }
 import ./days { date_of }
 import ./journey { Journey }
-import ./passports { Passport }
+import ./passports { Choices }
 import ./roster { Member, Roster }
 import ./sheet { Layout, Mistake, Row, key_of }
 import ./stays { Conflict, Stay }
@@ -112,7 +112,7 @@ fn add_row(
   span = row.span("arrive", "depart")
   is_across_date_line = is_marked(row)
   travelers = people.travelers_in(row)
-  for done, (at, passport) in travelers {
+  for done, (at, choices) in travelers {
     invariant has_row(routes, row, travelers[..done], is_planned)
       and keeps_stays(old routes, routes)
 
@@ -122,7 +122,7 @@ fn add_row(
       area: place.area,
       days: span,
       is_across_date_line,
-      passport,
+      passport: passports.choose(choices, span.first),
       trip: row.cell("trip"),
       source: row.source,
     }
@@ -264,13 +264,13 @@ fn book(edit players: List<Player>, booked: [Size], concert: Concert) {
 
 // The rest is the terms that the claims above are stated in.
 
-// Whether the stay has the row's line, dates and mark, and this passport.
-spec fn is_from(stay: Stay, row: Row, passport: Passport, is_planned: Bool) -> Bool {
+// Whether the stay has the row's line, dates and mark, and the passport for its arrival.
+spec fn is_from(stay: Stay, row: Row, choices: Choices, is_planned: Bool) -> Bool {
   stay.source == row.source
     and (stay.kind is :planned) == is_planned
-    and stay.passport == passport
     and row.span("arrive", "depart") returns span
     and stay.days == span
+    and stay.passport == passports.choose(choices, span.first)
     and is_marked(row) returns mark
     and stay.is_across_date_line == mark
 }
@@ -286,11 +286,11 @@ spec fn has_stays(routes: [List<Stay>], rows: [Row], people: Roster, is_planned:
 spec fn has_row(
   routes: [List<Stay>],
   row: Row,
-  travelers: [(Size, Passport)],
+  travelers: [(Size, Choices)],
   is_planned: Bool,
 ) -> Bool {
-  every (at, passport) in travelers {
-    at < routes.size and any stay in routes[at] { is_from(stay, row, passport, is_planned) }
+  every (at, choices) in travelers {
+    at < routes.size and any stay in routes[at] { is_from(stay, row, choices, is_planned) }
   }
 }
 

@@ -5,6 +5,20 @@ import ./days { Day, Span, date_of }
 // `valid` runs from the day of issue to the day of expiry.
 pub data Passport { number: Text, nationality: Text, valid: Span }
 
+// The passports that a stay may be on: the one that its row names, or else a chain of renewals.
+pub type Choices = List<Passport> where it.size > 0
+
+// Returns the newest that was issued on or before this day.
+pub fn newest_on(held: [Passport], day: Day) -> Passport? {
+  try held.filter(passport => passport.valid.first <= day).max_by(passport => passport.valid.first)
+}
+
+pub fn choose(choices: Choices, arrival: Day) -> Passport {
+  newest_on(choices, arrival)
+    else choices.min_by(passport => passport.valid.first)
+    else panic("there's at least one choice")
+}
+
 // These are as long as the calendar.
 pub const max_months = 120_000
 pub const max_years = 10_000

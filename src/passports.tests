@@ -35,3 +35,14 @@ test "no passport outlasts the calendar" {
     == :short_after_exit(120_000)
   expect fault_of("2020-01-01", "9999-12-31", Demands { max_years: 10_000 }) is none
 }
+
+fn issued_on(first: Day, last: Day) -> Passport {
+  Passport { number: "P{first}", nationality: "GB", valid: Span { first, last } }
+}
+
+test "the choice is the newest that has been issued, expired or not, or else the oldest" {
+  chain: Choices = [issued_on(20, 25), issued_on(30, 99), issued_on(10, 99)]
+  arrivals: List<Day> = [9, 10, 19, 20, 29, 30, 999]
+  expect arrivals.map(arrival => choose(chain, arrival).number)
+    == ["P10", "P10", "P10", "P20", "P20", "P30", "P30"]
+}

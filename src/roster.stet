@@ -1,7 +1,7 @@
 // Reads the players and their documents, and works out whom and what a row refers to.
 import unicode
 import ./atlas { Atlas }
-import ./passports { Passport }
+import ./passports { Choices, Passport }
 import ./sheet { Layout, Row, items, key_of }
 import ./visas { Entries, Visa }
 
@@ -144,14 +144,14 @@ pub fn Roster.players_in(self, row: Row) -> List<Size> {
   players
 }
 
-// Returns each of a row's players with the passport that they travel on.
-pub fn Roster.travelers_in(self, row: Row) -> List<(Size, Passport)> {
+// Returns each of a row's players with the passports that they may travel on.
+pub fn Roster.travelers_in(self, row: Row) -> List<(Size, Choices)> {
   claim if succeeds {
     @players_in(row) returns players and result.map(found => found.0) == players
   }
 
   players = @players_in(row)
-  var chosen = Map<Size, Passport>()
+  var chosen = Map<Size, Choices>()
   for number in items(row.cell("passports") else "") {
     Held { holder, passport } = @find_passport(row, number)
     name = @members[holder].name
@@ -160,14 +160,22 @@ pub fn Roster.travelers_in(self, row: Row) -> List<(Size, Passport)> {
     }
 
     if chosen.has(holder) { fail row.mistake("{name} can only enter on one passport") }
-    chosen[holder] = passport
+    chosen[holder] = [passport]
   }
 
   players.map(at => {
-    if chosen.get(at) is some(passport) { return (at, passport) }
-    [only] = @members[at].passports else fail row.mistake(
-      "{@members[at].name} has several passports, so name one under \"passports\""
-    )
-    (at, only)
+    if chosen.get(at) is some(named) { return (at, named) }
+    member = @members[at]
+    if not @is_one_chain(member.passports) {
+      fail row.mistake("{member.name} has several passports, so name one under \"passports\"")
+    }
+
+    (at, member.passports)
   })
+}
+
+// Renewals can't fork or go round in a circle, so each chain has just one passport that's not
+// replaced.
+fn Roster.is_one_chain(self, held: [Passport]) -> Bool {
+  held.count(passport => not @replaced_by.has(passport.number)) == 1
 }

@@ -18,12 +18,16 @@ fn mistake_in(more_passports: Str, visa_rows: Str) -> Text {
   "no mistake"
 }
 
-// Gives the numbers of the passports that a row's players travel on.
-fn passports_for(cells: Str) -> Text {
+fn numbers_of(choices: Choices) -> Text { choices.map(passport => passport.number).join("/") }
+
+fn passports_for(cells: Str) -> Text { choices_in(roster_with("", ""), cells) }
+
+// Gives the numbers of the passports that a row's players may travel on.
+fn choices_in(people: Roster, cells: Str) -> Text {
   {
     rows =
       Layout { file: "f", required: ["players", "passports"] }.rows("players,passports\n{cells}")
-    roster_with("", "").travelers_in(rows[0]).map(((_, passport)) => passport.number).join(" ")
+    people.travelers_in(rows[0]).map(((_, choices)) => numbers_of(choices)).join(" ")
   } catch e {
     e.message
   }
@@ -115,4 +119,14 @@ test "renewals are checked row by row, after the rest of their file and before t
   expect renewal_mistake([wrong, anns_first, anns_first]) == "4: there's already a passport A1"
   expect renewal_mistake([anns_first, wrong, "Ann,A2,UK,2027-01-01,2037-01-01,A9"], "V,Z9")
     == "3: passport B1 can't replace A1, which is Ann's"
+}
+
+test "a passport needn't be named only if all of the player's are one chain" {
+  chain: List<Str> = [anns_first, "Ann,A2,UK,2027-01-01,2037-01-01,A1"]
+  expect choices_in(renewed_roster(chain), "Ann,") == "A1/A2"
+  expect choices_in(renewed_roster(chain), "Ann,a1") == "A1"
+
+  others: List<Str> = ["Ann,A3,UK,2021-01-01,2031-01-01,", "Ann,A4,UK,2028-01-01,2038-01-01,A3"]
+  expect choices_in(renewed_roster(chain + others[..each(1, 2)]), "Ann,")
+    == `Ann has several passports, so name one under "passports"`
 }
