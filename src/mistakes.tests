@@ -22,6 +22,7 @@ fn bad_values(file: Str, column: Str) -> List<Text> {
     ]
     "passports" => ["P99", "P00; P99", "P00; P00"]
     "player" | "passport" => ["", "a; b"]
+    "replaces" => ["P99", "P00; P01", ";"]
     "nationality" => ["", ";"]
     "destination" => ["", "C0"]
     "country" => if file is "earlier.csv" | "concerts.csv" { ["", "C9"] } else { [""] }
@@ -56,7 +57,7 @@ fn expect_refused(texts: Map<Text, Text>, file: Str, at: Int, new_lines: [Text])
 }
 
 test "a bad cell is refused" (seed: u64, pick: u8) {
-  texts = random_world(seed).texts()
+  texts = random_world(seed, with_renewals: each(false, true)).texts()
   for file, text in texts {
     lines = text.lines()
     if lines.size == 1 { continue }

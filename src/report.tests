@@ -317,6 +317,33 @@ test "the report agrees with the model when many rules are missing" {
   expect several >= 30
 }
 
+test "with renewals, the report agrees with the model, and with naming each passport by hand" {
+  set_time_limit(120s)
+  var checks = List<Check?>(), renewed_in_visit = 0
+  for seed in 0..2000 {
+    world = random_world(u64(seed), with_renewals: true)
+    checks += compare_with_model(world)
+    expect write(tour_from(world.texts())) == write(tour_from(world.named_by_hand().texts()))
+    renewed_in_visit += Int(has_step(world, is_renewed_in_visit))
+  }
+
+  expect checks.count(check => check is none) >= 100
+  for verdict in Check.all { expect checks.count(check => check == verdict) >= 10 }
+  expect renewed_in_visit >= 50
+}
+
+fn is_renewed_in_visit(from: Leg, to: Leg) -> Bool {
+  is_one_visit = from.area() == to.area() and from.depart == to.arrive
+  is_one_visit and not from.is_named and not to.is_named and from.passport != to.passport
+}
+
+test "a blank column of renewals is the same as none" (seed: u64) {
+  var texts = random_world(seed).texts()
+  with_column = write(tour_from(texts), with_breaks: true)
+  texts["passports.csv"] = texts["passports.csv"].replace(",replaces", "").replace(",\n", "\n")
+  expect write(tour_from(texts), with_breaks: true) == with_column
+}
+
 // Whether anyone has a leg, and one straight after it, that pass the test.
 fn has_step(world: World, passes: fn(Leg, Leg) -> Bool) -> Bool {
   for person in world.people {

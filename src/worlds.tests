@@ -4,7 +4,7 @@ import random { Rng }
 import time
 import ./helpers { day }
 
-pub data Paper { nationality: Int, issued: Int, expires: Int }
+pub data Paper { nationality: Int, issued: Int, expires: Int, replaces: Int? = none }
 pub data Permit { passport: Int, area: Int, from: Int, until: Int, entries: Int? }
 
 // Each of `limits` is the most days, and the window.
@@ -26,6 +26,7 @@ pub data Leg {
   is_earlier: Bool,
   is_marked: Bool,
   passport: Int = 0,
+  is_named: Bool = false,  // Whether the row names the passport.
   visa: Int? = none,
 }
 
@@ -58,7 +59,7 @@ pub fn Permit.opens(self, leg: Leg) -> Bool {
   @passport == leg.passport and @area == leg.area() and @from <= leg.arrive <= @until
 }
 
-pub fn random_world(seed: u64) -> World {
+pub fn random_world(seed: u64, with_renewals: Bool = false) -> World {
   var rng = random.new(seed), laws = Map<(Int, Int), Law>()
   for nationality in 0..2 {
     for area in 0..3 {
@@ -70,6 +71,10 @@ pub fn random_world(seed: u64) -> World {
   start = day("2027-01-01") + rng.below(730)
   names = ["Ann", "Bo Chan", "Cy", "Di"][..rng.between(1, 4)]
   var world = World { laws, people: names.map(name => random_person(name, start, edit rng)) }
+  if with_renewals {
+    for edit person in world.people { person.renew(start, edit rng) }
+  }
+
   earlier_count = rng.below(5)
   for at in 0..earlier_count + rng.between(1, 8) {
     world.add_row(start, is_earlier: at < earlier_count, edit rng)
@@ -160,6 +165,53 @@ fn random_person(name: Str, start: Int, edit rng: Rng) -> Person {
 
 fn random_passport(count: Int, edit rng: Rng) -> Int { min(rng.below(4) / 3, count - 1) }
 
+// The first passport is renewed up to three times while the tour is on. Someone who has a second
+// usually loses it. The passports end up in any order, and the visas in any of them.
+fn Person.renew(edit self, start: Int, edit rng: Rng) {
+  var chain: List<Paper> = [@papers[0]]
+  for at in 0..rng.below(4) {
+    issued = max(chain[at].issued, start - 3) + rng.between(1, 9)
+    chain.push(Paper { ..chain[0], issued, expires: issued + rng.below(200) })
+  }
+
+  @papers = if rng.below(3) == 0 { chain + @papers[1..] } else { chain }
+  rng.shuffle(edit @papers)
+  positions = chain.map(paper => @papers.find(paper) else panic("it was only shuffled"))
+  for at in 1..chain.size { @papers[positions[at]].replaces = positions[at - 1] }
+  for edit permit in @permits { permit.passport = rng.below(@papers.size) }
+}
+
+// Follows the renewals from the oldest passport. Returns none if they aren't all one chain.
+pub fn Person.passport_by_date(self, arrive: Int) -> Int? {
+  var chain: List<Int> = [try @papers.find_where(paper => paper.replaces is none)]
+  while @papers.find_where(paper => paper.replaces == chain.last()) is some(next) {
+    chain.push(next)
+  }
+
+  if chain.size < @papers.size { return none }
+  chain.last_where(at => @papers[at].issued <= arrive) else chain[0]
+}
+
+// The same tour, with nothing under "replaces" and every passport named on its row.
+pub fn World.named_by_hand(self) -> World {
+  var world = copy self, numbers = List.filled(@rows.size, List<Text>())
+  for owner, edit person in world.people {
+    for edit paper in person.papers { paper.replaces = none }
+    for edit leg in person.legs {
+      leg.is_named = true
+      numbers[leg.row].push("P{owner}{leg.passport}")
+    }
+  }
+
+  for at, edit row in world.rows {
+    var cells = row.text.split(',').map(text => copy text)
+    cells[5] = numbers[at].join("; ")
+    row.text = cells.join(",")
+  }
+
+  world
+}
+
 // A row follows on from one person's last leg, and has most of the people that it would suit.
 fn World.add_row(edit self, start: Int, is_earlier: Bool, edit rng: Rng) {
   leader = rng.below(@people.size)
@@ -172,9 +224,15 @@ fn World.add_row(edit self, start: Int, is_earlier: Bool, edit rng: Rng) {
   var going = List<Int>(), numbers = List<Text>()
   for at, edit person in @people {
     if (at != leader and rng.below(4) == 0) or not person.has_room_for(leg) { continue }
-    passport = random_passport(person.papers.size, edit rng)
-    if person.papers.size > 1 or rng.below(3) == 0 { numbers.push("P{at}{passport}") }
-    person.legs.push(Leg { ..leg, passport })
+    var own = Leg { ..leg, passport: random_passport(person.papers.size, edit rng) }
+    if person.passport_by_date(arrive) is some(passport) and rng.below(3) > 0 {
+      own.passport = passport
+    } else {
+      own.is_named = true
+      numbers.push("P{at}{own.passport}")
+    }
+
+    person.legs.push(own)
     going.push(at)
   }
 
@@ -297,7 +355,7 @@ pub fn World.texts(self) -> Map<Text, Text> {
 
   texts["rules.csv"] = "nationality,destination,visa,days_per_visit,limits,months_after_entry,"
     + "months_after_exit,max_passport_years\n"
-  texts["passports.csv"] = "player,passport,nationality,issued,expires\n"
+  texts["passports.csv"] = "player,passport,nationality,issued,expires,replaces\n"
   texts["visas.csv"] = "visa,passport,destination,from,until,entries\n"
   texts["earlier.csv"] = "players,country,arrive,depart,date_line,passports,trip,visa\n"
   texts["itinerary.csv"] = "players,country,arrive,depart,date_line,passports,trip\n"
@@ -312,8 +370,9 @@ pub fn World.texts(self) -> Map<Text, Text> {
 
   for owner, person in @people {
     for at, paper in person.papers {
+      replaces = if paper.replaces is some(other) { "p{owner}{other}" } else { "" }
       texts["passports.csv"] += "{person.name},P{owner}{at},N{paper.nationality},"
-        + "{date(paper.issued)},{date(paper.expires)}\n"
+        + "{date(paper.issued)},{date(paper.expires)},{replaces}\n"
     }
 
     for at, permit in person.permits {
