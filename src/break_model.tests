@@ -20,14 +20,20 @@ fn gigs_of(world: World, player: Int) -> List<Gig> {
   world.gigs.sorted_by(gig => gig.day).filter(gig => gig.players.has(player))
 }
 
-// Joins days into legs again.
-fn legs_of(days: [(Leg, Int)]) -> List<Leg> {
+// Joins days into legs again. One that names no passport is on the one for its new arrival.
+fn legs_of(person: Person, days: [(Leg, Int)]) -> List<Leg> {
   var legs = List<Leg>()
   for (leg, day) in days {
     if legs.last() is some(last) and last.row == leg.row {
       legs[legs.size - 1].depart = day
     } else {
-      legs.push(Leg { ..leg, arrive: day, depart: day })
+      passport = if leg.is_named {
+        leg.passport
+      } else {
+        person.passport_by_date(day) else panic("only a chain goes unnamed")
+      }
+
+      legs.push(Leg { ..leg, arrive: day, depart: day, passport })
     }
   }
 
@@ -43,7 +49,7 @@ fn all_options(person: Person, gigs: [Gig]) -> List<Option> {
   for size in 1..days.size {
     for first in 0..=days.size - size {
       (before, after) = (days[..first], days[first + size..])
-      left = legs_of(before) + legs_of(after)
+      left = legs_of(person, before) + legs_of(person, after)
       missed = gigs.filter(gig => {
         not left.any(leg => leg.country == gig.country and leg.arrive <= gig.day <= leg.depart)
       })
@@ -81,8 +87,9 @@ fn write_back(world: World, player: Int, option: Option) -> List<Text> {
   var texts = world.texts()
   texts["itinerary.csv"] = "players,country,arrive,depart,date_line,passports\n"
   for leg in option.left {
+    named = if leg.is_named { "P{player}{leg.passport}" } else { "" }
     texts["itinerary.csv"] += "{name},C{leg.country},{date(leg.arrive)},{date(leg.depart)},"
-      + "{if leg.is_marked { "yes" } else { "no" }},P{player}{leg.passport}\n"
+      + "{if leg.is_marked { "yes" } else { "no" }},{named}\n"
   }
 
   texts["concerts.csv"] = "concert,date,country,players\n"
@@ -184,4 +191,22 @@ test "the breaks agree with the model when trips compete for visas" {
   }
 
   expect in_middle >= 30
+}
+
+// Whether the player joins a leg so late that it's on another passport.
+fn Option.joins_on_renewal(self) -> Bool {
+  (planned, _) = @join else return false
+  @left.any(leg => leg.row == planned.row and leg.passport != planned.passport)
+}
+
+test "the breaks agree with the model when passports are renewed" {
+  set_time_limit(120s)
+  var on_renewal = 0
+  for seed in 0..1000 {
+    world = random_world(u64(seed), with_renewals: true)
+    found = compare_with_model(with_fewer_gigs(world, u64(seed)))
+    on_renewal += found.count(option => option?.joins_on_renewal() == true)
+  }
+
+  expect on_renewal >= 20
 }

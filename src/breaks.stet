@@ -204,7 +204,8 @@ fn stays_after(stays: [Stay], taken: PlannedDay) -> List<Stay> {
   var kept = List<Stay>()
   stay = stays[taken.stay]
   if taken.day < stay.days.last {
-    kept.push(Stay { ..stay, days: Span { first: taken.day + 1, last: stay.days.last } })
+    rest = Span { first: taken.day + 1, last: stay.days.last }
+    kept.push(Stay { ..stay, days: rest, passport: stay.passport_from(rest.first) })
   }
 
   kept.extend(stays[taken.stay + 1..])
@@ -248,7 +249,8 @@ spec fn kept_after(stays: [Stay], to: PlannedDay) -> [Stay] {
   if not is_planned(to, stays) { return [] }
   stay = stays[to.stay]
   if to.day == stay.days.last { return stays[to.stay + 1..] }
-  [Stay { ..stay, days: Span { ..stay.days, first: to.day + 1 } }] + stays[to.stay + 1..]
+  rest = Span { ..stay.days, first: to.day + 1 }
+  [Stay { ..stay, days: rest, passport: stay.passport_from(rest.first) }] + stays[to.stay + 1..]
 }
 
 spec fn stays_left(stays: [Stay], from: PlannedDay, to: PlannedDay) -> [Stay] {

@@ -123,6 +123,7 @@ fn add_row(
       days: span,
       is_across_date_line,
       passport: passports.choose(choices, span.first),
+      renewals: choices.filter(passport => span.first < passport.valid.first <= span.last),
       trip: row.cell("trip"),
       source: row.source,
     }

@@ -333,3 +333,37 @@ test "earlier stays that no rule counts are listed, and change no verdict" with 
     expect ran == CommandResult { stdout: expected }
   })
 }
+
+// Gives the player a passport NEW1, in place of the one with this number.
+fn renew(player: Str, nationality: Str, number: Str, issued: Str) {
+  change("passports.csv", "\n", ",\n")
+  renewal = "{player},NEW1,{nationality},{issued},2037-01-01,{number}"
+  change("passports.csv", "expires,", "expires,replaces\n{renewal}")
+}
+
+test "a break may wait for a renewal, unless the row names the old passport" with scenarios {
+  with_example(() => {
+    renew("Ben Okafor", "UK", "UK102", issued: "2027-03-02")
+    expect run_command("--breaks tour").stdout
+      .contains("Best break:\n    Join in France on 2027-03-02 (itinerary.csv:2)\n\nAlice Hart")
+
+    change("itinerary.csv", "2027-03-04,IE301", "2027-03-04,IE301; UK102")
+    expect run_command("--breaks tour").stdout
+      .contains("2027-03-04 (itinerary.csv:3)\n    Miss 2027-03-02  Paris (France)\n\nAlice Hart")
+  })
+}
+
+test "a break doesn't come back on a visa that's in a replaced passport" with scenarios {
+  with_example(() => {
+    mend_everything()
+    change("rules.csv", "China,Schengen,yes,90 in 180,", "China,Schengen,yes,90 in 180,7")
+    late_join =
+      "Best break:\n    Join in France on 2027-03-02 (itinerary.csv:2)\n    Use visa DEU-305"
+    expect run_command("--breaks tour").stdout.contains(late_join)
+
+    renew("Fang Yu", "China", "CN202", issued: "2027-03-02")
+    expect run_command("--breaks tour").stdout.contains(
+      "Best break:\n    Leave Germany on 2027-03-07 (itinerary.csv:3)\n    Use visa DEU-305 on 2027-03-01\n"
+    )
+  })
+}

@@ -1,7 +1,7 @@
 // A player's stays, and the visits that they make up. A stay is in one country. A visit runs from
 // entering an area to leaving it, so it may have stays in several of the area's countries.
-import ./days { Span }
-import ./passports { Passport }
+import ./days { Day, Span }
+import ./passports { Passport, newest_on }
 
 // An earlier stay is counted but not checked. `visa` is a position in the player's visas.
 pub type Kind = planned | earlier(visa: Size?)
@@ -16,8 +16,14 @@ pub data Stay {
   days: Span,
   is_across_date_line: Bool = false,  // It's marked as reached by flying east across the line.
   passport: Passport,
+  renewals: List<Passport> = [],  // Those issued during the stay, unless its row names a passport.
   trip: Text?,
   source: Source,
+}
+
+// The passport that the stay would be on if its row were changed to arrive on this one of its days.
+pub fn Stay.passport_from(self, arrival: Day) -> Passport {
+  newest_on(@renewals, arrival) else @passport
 }
 
 // Whether the player crosses a border to begin this stay. The claims are stated through this and
