@@ -2,7 +2,7 @@
 import ./atlas { Atlas, Place }
 import ./days { date_of }
 import ./journey { Journey }
-import ./passports { Choices }
+import ./passports { Choices, is_in_use }
 import ./roster { Member, Roster }
 import ./sheet { Layout, Mistake, Row, key_of }
 import ./stays { Conflict, Stay }
@@ -271,9 +271,17 @@ spec fn is_from(stay: Stay, row: Row, choices: Choices, is_planned: Bool) -> Boo
     and (stay.kind is :planned) == is_planned
     and row.span("arrive", "depart") returns span
     and stay.days == span
-    and stay.passport == passports.choose(choices, span.first)
+    and has_passports(stay, choices)
     and is_marked(row) returns mark
     and stay.is_across_date_line == mark
+}
+
+// Whether the stay is on the right passport, and still would be if a break put off its arrival.
+spec fn has_passports(stay: Stay, choices: Choices) -> Bool {
+  is_in_use(stay.passport, choices, stay.days.first)
+    and every day in stay.days.first..=stay.days.last {
+      is_in_use(stay.passport_from(day), choices, day)
+    }
 }
 
 // Whether each row is a stay on the route of each of its players. `routes` is in the roster's

@@ -8,12 +8,30 @@ pub data Passport { number: Text, nationality: Text, valid: Span }
 // The passports that a stay may be on: the one that its row names, or else a chain of renewals.
 pub type Choices = List<Passport> where it.size > 0
 
+// Whether it's the newest choice that was issued on or before the day, or the oldest if none was.
+pub spec fn is_in_use(passport: Passport, choices: [Passport], day: Int) -> Bool {
+  choices.has(passport) and every other in choices {
+    if other.valid.first <= day {
+      other.valid.first <= passport.valid.first <= day
+    } else {
+      passport.valid.first <= other.valid.first
+    }
+  }
+}
+
 // Returns the newest that was issued on or before this day.
 pub fn newest_on(held: [Passport], day: Day) -> Passport? {
   try held.filter(passport => passport.valid.first <= day).max_by(passport => passport.valid.first)
 }
 
 pub fn choose(choices: Choices, arrival: Day) -> Passport {
+  claim is_in_use(result, choices, arrival)
+
+  // Nobody is sent to a border on a passport that they don't have yet, while they have another.
+  claim if arrival < result.valid.first {
+    every other in choices { not other.valid.has(arrival) }
+  }
+
   newest_on(choices, arrival)
     else choices.min_by(passport => passport.valid.first)
     else panic("there's at least one choice")

@@ -38,6 +38,8 @@ proof fn later_stays_add_nothing(route: Journey, problem: Problem, all: [Span], 
 
   filter_keeps_order(route.stays[..problem.stay + 1], route.stays[problem.stay].area, problem.day)
   prove so_far.has(route.stays[problem.stay])
+  prove every stay in so_far { all.has(stay.days) }
+  prove every span in spans_of(so_far) { all.has(span) }
   same_dates(spans_of(so_far), all, first, problem.day)
 }
 
