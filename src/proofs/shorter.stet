@@ -142,7 +142,6 @@ proof fn visa_still_covers(
   if entry >= join {
     back = join + long.size - short.size
     prove kept[..entry + 1] == spent[..join] + spent[back..same + 1]
-    prove spent[..same + 1] == spent[..join] + spent[join..back] + spent[back..same + 1]
   }
 }
 
