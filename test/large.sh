@@ -37,6 +37,22 @@ expect_report() {
 
 expect_report 'Player 90: PROBLEM on 2066-12-20' '90 players: 89 cleared, 1 with a problem'
 
+# The same stays, on passports that are renewed each year. Player 90 misses the last renewal.
+cp -R . ../renewed
+cd ../renewed
+awk 'BEGIN {
+  print "player,passport,nationality,issued,expires,replaces" > "passports.csv"
+  print "visa,passport,destination,from,until,entries" > "visas.csv"
+  for (p = 1; p <= 90; p++) for (year = (p == 90 ? 2065 : 2066); year >= 1987; year--) {
+    dates = year "-01-01," year "-12-31"
+    replaces = year == 1987 ? "" : "P" p "-" (year - 1)
+    print "Player " p ",P" p "-" year ",UK," dates "," replaces > "passports.csv"
+    print "V" year ",P" p "-" year ",Schengen," dates ",24" > "visas.csv"
+  }
+}'
+expect_report 'Player 90: PROBLEM on 2066-01-10' 'Passport P90-2065 expires' '89 cleared, 1 with a'
+cd ../tour
+
 # As many stays again, with 640 flights across the date line. Only the last stay has no rule.
 printf 'nationality,destination,visa\nUK,Japan,no\nUK,USA,no\nUK,Canada,no\n' > rules.csv
 printf 'players,country,arrive,depart\n' > earlier.csv
