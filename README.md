@@ -33,7 +33,7 @@ This adds each stopped player's best break to the report: the one stretch to sit
 
 `Leave` is the last day that's kept before the break, and `Join` is the first after it. `Use` lines name the visas to travel on. Ties go to a break at either end of the journey, then to the shortest, and then to the latest. If no break works, or the player has more than 400 planned days, the block says so. A day of travel counts once for each of its stays. "Deputies needed" lists who would miss each concert, and a player with no break is listed under their concerts at risk.
 
-**A break is taken to be spent outside every area.** If the player would wait somewhere that has a rule, add that stay and check again. A break is only a suggestion, and changes no verdict, total or exit code. To take it, change the player's stays, write them in the order of travel, and take the player out of the concerts that it misses. What's left of a stay keeps its passport and its `date_line`, even in both parts of a split.
+**A break is taken to be spent outside every area.** If the player would wait somewhere that has a rule, add that stay and check again. A break is only a suggestion, and changes no verdict, total or exit code. To take it, change the player's stays, write them in the order of travel, and take the player out of the concerts that it misses. What's left of a stay keeps what its row has under `passports` and `date_line`, even in both parts of a split. So if the row names no passport, a player who joins on or after the day of a renewal travels on the new one.
 
 ## The files
 Copy example/ and edit it in a spreadsheet. Save as CSV in UTF-8, with dates written as 2027-03-31. All seven files have to be there, even if one has only its header. Columns in *italics* may be blank or left out, and any file may have a `note` column. No cell may have a line break in it, not even a note. Case doesn't matter in names, and a list in a cell has semicolons between its items.
@@ -42,7 +42,7 @@ Copy example/ and edit it in a spreadsheet. Save as CSV in UTF-8, with dates wri
 |-|-|-|
 | countries.csv | a country, and its shared travel area or a blank | country, area |
 | rules.csv | the rule for some nationalities in a country or area | nationality, destination, visa, *limits*, *days_per_visit*, *months_after_entry*, *months_after_exit*, *max_passport_years* |
-| passports.csv | one of a player's passports | player, passport, nationality, issued, expires |
+| passports.csv | one of a player's passports | player, passport, nationality, issued, expires, *replaces* |
 | visas.csv | a visa in a passport | visa, passport, destination, from, until, entries |
 | earlier.csv | a stay before the journey, which is counted but not checked | players, country, arrive, depart, *passports*, *visa*, *trip*, *date_line* |
 | itinerary.csv | a stay on the journey, including a private one | players, country, arrive, depart, *passports*, *trip*, *date_line* |
@@ -50,7 +50,8 @@ Copy example/ and edit it in a spreadsheet. Save as CSV in UTF-8, with dates wri
 
 - **Areas.** The program can't know which area a country is in. If countries.csv leaves Spain's blank, or misspells it, days in Spain don't count toward Schengen's limit. The list to check is "Earlier stays that no rule counts", at the end of the report. It has each country in earlier.csv whose area no rule names, so it should hold only places that don't matter to the tour. A country that's put in another area that has a rule won't be on it.
 - **Rules.** `visa` is `yes` or `no`. `limits` lists rolling limits, as in `90 in 180; 180 in 365`. The months are how long the passport must stay valid after entering or leaving, and on entry it must be younger than `max_passport_years`.
-- **Players** is `Ann Lee; Bo Chan`, `everyone` or `everyone except Ann Lee; Bo Chan`. For each of a row's players who has several passports, list the one that they use under `passports`. Rows of passports.csv with the same name are one player, so give namesakes different names.
+- **Players** is `Ann Lee; Bo Chan`, `everyone` or `everyone except Ann Lee; Bo Chan`. For each of a row's players who has several passports, list the one that they use under `passports`, unless they're all one chain of renewals. Rows of passports.csv with the same name are one player, so give namesakes different names.
+- **Renewals.** Keep the old passport's row, and write its number under `replaces` in the new one's. The old one has to be the same player's, have the same nationality and have been issued on an earlier date, and only one row may replace it. The rows may come in any order, and a renewal may itself be renewed. If all of a player's passports are one such chain, a stay that names none is on the newest that was issued on or before its arrival date, or on the oldest if none was. A row that names a passport uses that one, even if it has been replaced. A visa doesn't move to the new passport.
 - **Visits.** Stays in one area are one visit if each begins on the day that the last ended. A visit spends one visa entry, and is checked against the passport of its first stay. List every country that's entered on the way, or its border isn't checked. Days that no stay covers are taken to be spent outside every area. For a side trip, end the main stay and begin it again afterward.
 - **The date line.** A flight east may land the day before it left. Write `yes` under `date_line` for the stay that it reaches, and `no` or a blank for any other. Give each stop its local dates. Rows that begin on the day that the flight lands, or the day after, have to be in the order of travel: Korea 5 to 5 March, then USA 4 to 4 March with `yes`, then Canada 4 to 9 March. The mark is taken on trust, so never use it for a side trip.
 - **Visas.** `entries` is the number that the visa was issued with, or `multiple`, so put every trip that used one in earlier.csv. An earlier stay is taken to have used the visa that was valid on arrival. If there were several, or it used none, write the visa's name or `none` under `visa`.
@@ -69,19 +70,21 @@ Proved, for any journey once it has been read:
 
 Proved of the command:
 - Each row of earlier.csv and itinerary.csv becomes a stay, with its dates and its date-line mark, in the journey of each player that it's read as naming. Each row of concerts.csv becomes a concert of each of its players. No player or visa is lost once it has been read.
+- Of the passports that a row is read as allowing a player, their stay is on the newest that was issued on or before its arrival date, or on the oldest if none was. That holds too for any later arrival date that a break gives the stay.
 - Once it has begun to read the files, it exits with 0 only after making a report that clears every player, of the tour that it read from them. It doesn't exit with 0 if writing to standard output failed. That what it writes is the report's text is only tested.
 
 The proofs stop at both ends of the program. These are only tested:
-- **Reading.** Splitting a file into rows and cells, reading a cell, and refusing a mistake with its line. That includes which players, passport, country and area a row names, which visa an earlier stay is taken to have used, the rules and documents themselves, and that a journey gets no stay that isn't the player's. It's only tested too that stays reach a journey in the order of their rows, earlier.csv first, and that rows away from a marked flight are accepted out of order.
+- **Reading.** Splitting a file into rows and cells, reading a cell, and refusing a mistake with its line. That includes which players, passport, country and area a row names, whether a player's passports are one chain, which visa an earlier stay is taken to have used, the rules and documents themselves, and that a journey gets no stay that isn't the player's. It's only tested too that stays reach a journey in the order of their rows, earlier.csv first, and that rows away from a marked flight are accepted out of order.
 - **The report's text.** That includes its sentences and totals, the players listed for each concert, the visas printed under "Cleared", the earlier stays that no rule counts, how the days are shared among the trips, and which of one day's several problems is given.
 - **Showing a break.** That only stopped players are given one, how ties are settled, that the `Leave`, `Join`, `Use` and `Miss` lines describe the break that was found, and who is listed under "Deputies needed".
 
 The tests of those:
 - The report is compared with a slow model that tries every choice of visa, on thousands of made-up tours of up to four players. Each cleared journey is made again on the visas that the report names. The trips that are listed for a visa's problem have to bring it about by themselves.
-- Breaks are compared with a slow model that lists and sorts them all, on 2,000 made-up tours. Each is written back into the files, which have to be accepted and to clear the player on the visas that it names.
+- On 2,000 made-up tours with renewals, the report is compared with that model, and has to be the same as when every passport is named by hand.
+- Breaks are compared with a slow model that lists and sorts them all, on 3,000 made-up tours, a third of them with renewals. Each is written back into the files, which have to be accepted and to clear the player on the visas that it names.
 - A mistake is planted in each kind of cell, and has to be refused with its line. A misspelled place or nationality mustn't clear anyone. If an area that's blank or twice misspelled does, the report has to list its country.
 - Every file of four lines that can be made from a few rows, blanks and stray quotes is read. Each line that isn't blank has to be its own row, or the first that can't be has to be refused.
 - The example is damaged at every byte. Either that's refused, or the tour holds just what a second, plain reader finds in the files.
-- A script runs ninety players with 1,920 stays each, with and without flights across the date line. Another times `--breaks` for ninety stopped players with 30 stays each, and with 400 planned days each.
+- A script runs ninety players with 1,920 stays each, with and without flights across the date line, and with passports that are renewed every year. Another times `--breaks` for ninety stopped players with 30 stays each, and with 400 planned days each.
 
 The proofs are about runs that finish. Indexes and arithmetic that aren't proved are checked as the program runs.
