@@ -58,23 +58,29 @@ Copy example/ and edit it in a spreadsheet. Save as CSV in UTF-8, with dates wri
 
 ## What's proved, and what's tested
 Proved, for any journey once it has been read:
-- **Order.** A stay begins before a previous one ends only by one day, in another area, and on the date on which a marked flight between them lands. The stays that begin on that date or the next aren't reordered. Stays that come in the order of travel, and don't clash, are accepted and kept in that order. Each of the player's concerts is in one of their planned stays.
+- **Order.** Stays that come in the order of travel, and don't clash, are accepted and kept in that order. A stay can begin before a previous one ends only if a marked date-line flight between them lands on its first day, and then only by one day and in another area. Stays that begin on the day of that landing, or the next, aren't reordered. Each of the player's concerts is in one of their planned stays.
 - **Days.** Arrival and departure days both count, and no date counts twice within an area.
-- **Clearance.** A player is cleared exactly when they have a planned stay and no problem, and then each day of each planned stay is allowed. That means that there's a rule for the passport that began the visit, that the passport's dates meet it, and that the day is within the limit for a visit and every rolling limit. Where a visa is needed, it's in that passport, is for that area, is in date and has an entry left. Visits and months are defined for the proofs apart from the code that works them out.
+- **Clearance.** A player is cleared exactly when they have a planned stay and no problem, and then each day of each planned stay is allowed. That means that there's a rule for the passport that began the visit, that the passport's dates meet it, and that the day is within the limit for a visit and every rolling limit. Where a visa is needed, it's in that passport, is for that area, is in date and has an entry left.
 - **Entries.** None is spent by moving inside an area, or by a planned entry that needs no visa. Each visa that was recorded for an earlier stay is spent by that stay's visit.
 - **Problems.** A problem is on the first day that isn't allowed, in the order of travel, and no other choice of visas would get the player past it. The reason that's found is true, and a visa's fault is true of the visa that was chosen.
 - **Concerts.** A player's concerts at risk are exactly those from the problem's day on in its stay, and those in later stays, whatever their dates.
-- **Trips.** For a rolling limit, the trips that contribute are the area's stays so far that reach into the window. For a visa that's used up, they're this entry, each one before it that spent a visa which it could have used, and each that took a visa which one of those could have used instead. For a visa that expires, they're the visit's stays so far, and the same chain of entries for the visas that last longer. Otherwise they're the visit's stays so far, or all of them for a passport. The days that they add come to the count that broke the limit.
+- **Trips.** Where a limit on days is broken, the days that the trips add come to the count that broke it. The trips that contribute are:
+  - for a rolling limit, the area's stays so far that reach into the window;
+  - for a passport, all of the visit's stays;
+  - for a visa that's used up, this entry and the earlier ones that took a visa it could have used, along with any that took a visa which one of those could have used instead;
+  - for a visa that expires, the visit's stays so far, and the earlier entries that took the longer-lasting visas in that same way;
+  - for anything else, the visit's stays so far.
 - **Missing rules.** A player is listed under a nationality and destination exactly when one of their planned stays needs that rule and it wasn't supplied.
-- **Breaks.** What a suggested break leaves is the journey less one run of its planned days, and not all of them. Those stays are accepted in that order, each of their planned days is allowed on the visas that were chosen, and the missed concerts are exactly those that they don't reach. No break that's accepted in its order, and could be cleared on any choice of visas, misses fewer. The answer is that none would do only if none would, and that it's too long to search exactly when there are more than 400 planned days.
+- **Breaks.** A suggested break takes out one run of the planned days, and never all of them. What's left is accepted in the same order and is cleared on the visas that were chosen, and the missed concerts are exactly those that it doesn't reach. No other break that works in that order, on any choice of visas, misses fewer. The answer is that none would do only if none would, and that it's too long to search exactly when there are more than 400 planned days.
 
 Proved of the command:
-- Each row of earlier.csv and itinerary.csv becomes a stay, with its dates and its date-line mark, in the journey of each player that it's read as naming. Each row of concerts.csv becomes a concert of each of its players. No player or visa is lost once it has been read.
-- Of the passports that a row is read as allowing a player, their stay is on the newest that was issued on or before its arrival date, or on the oldest if none was. That holds too for any later arrival date that a break gives the stay.
-- Once it has begun to read the files, it exits with 0 only after making a report that clears every player, of the tour that it read from them. It doesn't exit with 0 if writing to standard output failed. That what it writes is the report's text is only tested.
+- Each row of earlier.csv and itinerary.csv becomes a stay for each of its players, with the dates and date-line mark that were read, and each row of concerts.csv becomes a concert for each of its players. No player or visa is lost once it has been read. That a stay or a concert is put in the right country, and a stay in the right area, is only tested.
+- Where the dates choose among a player's passports, a stay is on the newest that was issued on or before its arrival date, or on the oldest if none was. That holds too if a break puts off the arrival. It's only tested that a row which names a passport uses that one, and that the dates choose only when the passports are all one chain of renewals.
+- Once it has begun to read the files, it exits with 0 only if every player that it read is cleared, and writing to standard output didn't fail. What it prints, and everything else about the exit code, is only tested.
 
 The proofs stop at both ends of the program. These are only tested:
-- **Reading.** Splitting a file into rows and cells, reading a cell, and refusing a mistake with its line. That includes which players, passport, country and area a row names, whether a player's passports are one chain, which visa an earlier stay is taken to have used, the rules and documents themselves, and that a journey gets no stay that isn't the player's. It's only tested too that stays reach a journey in the order of their rows, earlier.csv first, and that rows away from a marked flight are accepted out of order.
+- **Reading.** Splitting a file into rows and cells, reading each cell, accepting good files, and refusing a mistake with its line. That includes a row's players, dates and date-line mark, which visa an earlier stay is taken to have used, and the rules and documents themselves.
+- **Putting a journey together.** That it gets no stay that isn't the player's, that its stays reach it in the order of their rows, earlier.csv first, and that rows away from a marked flight are accepted out of order.
 - **The report's text.** That includes its sentences and totals, the players listed for each concert, the visas printed under "Cleared", the earlier stays that no rule counts, how the days are shared among the trips, and which of one day's several problems is given.
 - **Showing a break.** That only stopped players are given one, how ties are settled, that the `Leave`, `Join`, `Use` and `Miss` lines describe the break that was found, and who is listed under "Deputies needed".
 
