@@ -1,0 +1,135 @@
+// The owner's cases for what's refused and how, which run the real main on a simulated machine.
+import server/scenarios { CommandResult, run_command, write_file }
+import ./main
+
+// The text of each file. There are no concerts.
+data Case {
+  countries: Text = "country,area\nFrance,Schengen\nSpain,Schengen",
+  rules: Text = "nationality,destination,visa,limits\nUK,Schengen,yes,90 in 180",
+  passports: Text = "player,passport,nationality,issued,expires\nAnn,P1,UK,2020-01-01,2030-01-01",
+  visas: Text = "visa,passport,destination,from,until,entries",
+  earlier: Text = "players,country,arrive,depart",
+  itinerary: Text = "players,country,arrive,depart\nAnn,France,2027-03-01,2027-03-05",
+}
+
+fn Case.write_files(self) {
+  write_file("tour/countries.csv", @countries)
+  write_file("tour/rules.csv", @rules)
+  write_file("tour/passports.csv", @passports)
+  write_file("tour/visas.csv", @visas)
+  write_file("tour/earlier.csv", @earlier)
+  write_file("tour/itinerary.csv", @itinerary)
+  write_file("tour/concerts.csv", "concert,date,country,players")
+}
+
+fn Case.expect_result(self, expected: CommandResult) {
+  scenarios.run(main.main, autostart: false, () => {
+    @write_files()
+    expect run_command("tour") == expected
+  })
+}
+
+fn refusal(message: Str) -> CommandResult {
+  CommandResult { exit_code: 2, stderr: "tourcheck: {message}\n" }
+}
+
+const used_replaced = "earlier.csv:2: Ann may have used visa V in replaced passport P1; "
+  + "name the passport that was used under \"passports\""
+
+test "a renewal doesn't make a spent visa look unused" with scenarios {
+  files = Case {
+    passports: """
+      player,passport,nationality,issued,expires,replaces
+      Ann,P1,UK,2020-01-01,2030-01-01,
+      Ann,P2,UK,2027-01-01,2037-01-01,P1
+      """,
+    visas: "visa,passport,destination,from,until,entries\nV,P1,Schengen,2027-01-01,2027-06-30,1",
+    earlier: "players,country,arrive,depart\nAnn,Spain,2027-01-10,2027-01-12",
+    itinerary: "players,country,arrive,depart,passports\nAnn,France,2027-03-01,2027-03-05,P1",
+  }
+
+  files.expect_result(refusal(used_replaced))
+}
+
+test "the first limited visa in any older passport is the one that's named" with scenarios {
+  files = Case {
+    passports: """
+      player,passport,nationality,issued,expires,replaces
+      Bo,Q1,UK,2020-01-01,2030-01-01,
+      Ann,P1,UK,2020-01-01,2030-01-01,
+      Ann,P2,UK,2026-12-01,2037-01-01,P1
+      Ann,P3,UK,2027-01-10,2037-01-10,P2
+      """,
+    visas: """
+      visa,passport,destination,from,until,entries
+      M,P2,Schengen,2026-12-01,2027-06-30,multiple
+      V,P1,Schengen,2026-07-01,2027-01-10,2
+      W,P2,Schengen,2026-12-01,2027-06-30,1
+      X,P3,Schengen,2027-01-10,2027-06-30,2
+      """,
+    earlier: "players,country,arrive,depart,passports\nAnn; Bo,Spain,2027-01-10,2027-01-10,Q1",
+  }
+
+  files.expect_result(refusal(used_replaced))
+}
+
+test "an earlier stay after a renewal is accepted if no entry is in doubt" with scenarios {
+  files = Case {
+    passports: """
+      player,passport,nationality,issued,expires,replaces
+      Ann,A1,UK,2020-01-01,2030-01-01,
+      Ann,A2,UK,2027-01-01,2037-01-01,A1
+      Bo,B1,UK,2020-01-01,2030-01-01,
+      Bo,B2,UK,2027-01-01,2037-01-01,B1
+      Cy,C1,UK,2020-01-01,2030-01-01,
+      Cy,C2,UK,2027-01-01,2037-01-01,C1
+      Di,D1,UK,2020-01-01,2030-01-01,
+      Di,D2,UK,2027-01-01,2037-01-01,D1
+      Ed,E1,UK,2020-01-01,2030-01-01,
+      Ed,E2,UK,2027-01-01,2037-01-01,E1
+      Flo,F1,UK,2020-01-01,2030-01-01,
+      Flo,F2,UK,2027-01-01,2037-01-01,F1
+      """,
+    visas: """
+      visa,passport,destination,from,until,entries
+      VA,A1,Schengen,2026-12-01,2027-06-30,1
+      VB,B1,Schengen,2026-12-01,2027-06-30,1
+      VC,C1,Schengen,2026-12-01,2027-06-30,1
+      VD,D1,Schengen,2026-12-01,2027-06-30,multiple
+      VE,E1,Schengen,2026-12-01,2027-06-30,2
+      VF,F1,Schengen,2027-01-11,2027-06-30,1
+      """,
+    earlier: """
+      players,country,arrive,depart,passports,visa
+      Ann,Spain,2027-01-10,2027-01-12,A1,
+      Bo,Spain,2027-01-10,2027-01-12,B2,
+      Cy,Spain,2027-01-10,2027-01-12,,none
+      Di; Flo,Spain,2027-01-10,2027-01-12,,
+      Ed,Spain,2026-12-28,2027-01-03,,
+      Ed,France,2027-01-03,2027-01-06,,
+      """,
+    itinerary: """
+      players,country,arrive,depart,passports
+      everyone,France,2027-03-01,2027-03-05,A1; B1; C1; D1; E1; F1
+      """,
+  }
+
+  report = """
+    Ann: PROBLEM on 2027-03-01 in France (Schengen)
+      Visa VA allows 1 entry to Schengen, and has none left.
+      Trips that contribute:
+        2027-01-10 to 2027-01-12  Spain   takes an entry  earlier.csv:2
+        2027-03-01 to 2027-03-05  France  takes an entry  itinerary.csv:2
+      No concerts are at risk.
+
+    Cleared:
+      Bo, using visa VB on 2027-03-01
+      Cy, using visa VC on 2027-03-01
+      Di, using visa VD on 2027-03-01
+      Ed, using visa VE on 2027-03-01
+      Flo, using visa VF on 2027-03-01
+
+    6 players: 5 cleared, 1 with a problem, 0 unknown, 0 not checked.
+    """
+  files.expect_result(CommandResult { exit_code: 1, stdout: "{report}\n" })
+}
