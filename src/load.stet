@@ -5,8 +5,9 @@ import ./journey { Journey }
 import ./passports { Choices, is_in_use }
 import ./roster { Member, Roster }
 import ./sheet { Layout, Mistake, Row, key_of }
-import ./stays { Conflict, Stay }
+import ./stays { Conflict, Stay, is_entry }
 import ./tour { Concert, Player, Tour }
+import ./visas { Visa }
 
 pub const itinerary_file = Layout {
   file: "itinerary.csv",
@@ -47,6 +48,13 @@ pub fn read_tour(files: Files) -> Tour {
       and has_stays(routes_of(result.players), planned, people, true)
       and concerts_file.rows(files.concerts) returns concerts
       and has_concerts(result.players, concerts, people)
+  }
+
+  // No entry that an earlier visit may have spent is given back, unless its row says so.
+  claim if succeeds {
+    read_names(files) returns (_, people)
+      and earlier_file.rows(files.earlier) returns earlier
+      and counts_entries(result.players, earlier, people)
   }
 
   (named, people) = read_names(files)
@@ -301,6 +309,40 @@ spec fn has_row(
   every (at, choices) in travelers {
     at < routes.size and any stay in routes[at] { is_from(stay, row, choices, is_planned) }
   }
+}
+
+// Whether each row that leaves "visa" blank has its entry counted, for each of its players.
+spec fn counts_entries(players: [Player], rows: [Row], people: Roster) -> Bool {
+  every row in rows {
+    people.travelers_in(row) returns travelers and every (at, choices) in travelers {
+      at < players.size and counts_entry(players[at].journey, row, choices)
+    }
+  }
+}
+
+// If the row's stay begins a visit, it has to have spent every visa that it could have. It can only
+// spend one, so with two, the files have to be refused.
+spec fn counts_entry(route: Journey, row: Row, choices: Choices) -> Bool {
+  any at, stay in route.stays {
+    is_from(stay, row, choices, false) and every held, visa in route.visas {
+      if row.cell("visa") is none
+          and is_entry(route.stays, at)
+          and could_spend(stay, choices, visa) {
+        stay.kind is :earlier(some(used)) and used == held
+      }
+    }
+  }
+}
+
+// Whether the visa has a limit, was good for the arrival, and is in any of the choices that had
+// been issued by then, whether or not it had been replaced.
+spec fn could_spend(stay: Stay, choices: Choices, visa: Visa) -> Bool {
+  visa.entries is not none
+    and visa.area == stay.area
+    and visa.valid.first <= stay.days.first <= visa.valid.last
+    and any passport in choices {
+      passport.number == visa.passport and passport.valid.first <= stay.days.first
+    }
 }
 
 spec fn routes_of(players: [Player]) -> [List<Stay>] { players.map(player => player.journey.stays) }
