@@ -15,8 +15,9 @@
 9. Every line of the files that isn't blank is read as its own row, or refused.
 10. If a suggested break is written into the files, in the order of travel, they're accepted and the player is cleared.
 11. No break that works misses fewer concerts than the suggested one, and the report never says that none would do when one would.
-12. Where the dates choose a player's passports, the player gets the same verdict and the same first problem as if those passports had been named by hand.
+12. Where the dates choose a player's passports, the player gets the same verdict and the same first problem as if those passports had been named by hand, unless an earlier stay is refused under rule 14.
 13. Files that have nothing under `replaces` get the same answers as if there were no such column.
+14. A renewal never silently gives back a visa entry that an earlier stay may have spent.
 
 ## Other rules
 - A player has one journey, which is all of their rows in itinerary.csv. A player with none is "not checked", which isn't cleared.

@@ -55,6 +55,7 @@ Copy example/ and edit it in a spreadsheet. Save as CSV in UTF-8, with dates wri
 - **Visits.** Stays in one area are one visit if each begins on the day that the last ended. A visit spends one visa entry, and is checked against the passport of its first stay. List every country that's entered on the way, or its border isn't checked. Days that no stay covers are taken to be spent outside every area. For a side trip, end the main stay and begin it again afterward.
 - **The date line.** A flight east may land the day before it left. Write `yes` under `date_line` for the stay that it reaches, and `no` or a blank for any other. Give each stop its local dates. Rows that begin on the day that the flight lands, or the day after, have to be in the order of travel: Korea 5 to 5 March, then USA 4 to 4 March with `yes`, then Canada 4 to 9 March. The mark is taken on trust, so never use it for a side trip.
 - **Visas.** `entries` is the number that the visa was issued with, or `multiple`, so put every trip that used one in earlier.csv. An earlier stay is taken to have used the visa that was valid on arrival. If there were several, or it used none, write the visa's name or `none` under `visa`.
+- **A visa in a replaced passport.** An earlier stay that begins a visit, names none of the player's passports and leaves `visa` blank is refused if a passport older than the one that the dates give has a visa for that area, valid on arrival, whose entries aren't `multiple`. The message names the first such visa in visas.csv: `Ann may have used visa V in replaced passport P1; name the passport that was used under "passports"`.
 
 ## What's proved, and what's tested
 Proved, for any journey once it has been read:
@@ -76,10 +77,11 @@ Proved, for any journey once it has been read:
 Proved of the command:
 - Each row of earlier.csv and itinerary.csv becomes a stay for each of its players, with the dates and date-line mark that were read, and each row of concerts.csv becomes a concert for each of its players. No player or visa is lost once it has been read. That a stay or a concert is put in the right country, and a stay in the right area, is only tested.
 - Where the dates choose among a player's passports, a stay is on the newest that was issued on or before its arrival date, or on the oldest if none was. That holds too if a break puts off the arrival. It's only tested that a row which names a passport uses that one, and that the dates choose only when the passports are all one chain of renewals.
+- If the files are accepted, an earlier stay that begins a visit and leaves `visa` blank is recorded as using any visa with a limit on entries that it could have used. That's one for its area and valid on arrival, in a passport that its row allows and that had been issued by then, even a replaced one. Which passports a row allows, and that no stay is refused for this without need, are only tested.
 - Once it has begun to read the files, it exits with 0 only if every player that it read is cleared, and writing to standard output didn't fail. What it prints, and everything else about the exit code, is only tested.
 
 The proofs stop at both ends of the program. These are only tested:
-- **Reading.** Splitting a file into rows and cells, reading each cell, accepting good files, and refusing a mistake with its line. That includes a row's players, dates and date-line mark, which visa an earlier stay is taken to have used, and the rules and documents themselves.
+- **Reading.** Splitting a file into rows and cells, reading each cell, accepting good files, and refusing a mistake with its line. That includes a row's players, dates and date-line mark, all else about which visa an earlier stay is taken to have used, and the rules and documents themselves.
 - **Putting a journey together.** That it gets no stay that isn't the player's, that its stays reach it in the order of their rows, earlier.csv first, and that rows away from a marked flight are accepted out of order.
 - **The report's text.** That includes its sentences and totals, the players listed for each concert, the visas printed under "Cleared", the earlier stays that no rule counts, how the days are shared among the trips, and which of one day's several problems is given.
 - **Showing a break.** That only stopped players are given one, how ties are settled, that the `Leave`, `Join`, `Use` and `Miss` lines describe the break that was found, and who is listed under "Deputies needed".

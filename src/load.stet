@@ -5,7 +5,7 @@ import ./journey { Journey }
 import ./passports { Choices, is_in_use }
 import ./roster { Member, Roster }
 import ./sheet { Layout, Mistake, Row, key_of }
-import ./stays { Conflict, Stay, is_entry }
+import ./stays { Conflict, Stay, entry_of, is_entry }
 import ./tour { Concert, Player, Tour }
 import ./visas { Visa }
 
@@ -113,7 +113,7 @@ fn add_row(
 ) {
   claim if succeeds {
     people.travelers_in(row) returns travelers
-      and has_row(routes, row, travelers, is_planned)
+      and has_row(routes, row, travelers, people.members, is_planned)
       and keeps_stays(old routes, routes)
   }
 
@@ -121,7 +121,7 @@ fn add_row(
   is_across_date_line = is_marked(row)
   travelers = people.travelers_in(row)
   for done, (at, choices) in travelers {
-    invariant has_row(routes, row, travelers[..done], is_planned)
+    invariant has_row(routes, row, travelers[..done], people.members, is_planned)
       and keeps_stays(old routes, routes)
 
     var stay = Stay {
@@ -136,11 +136,12 @@ fn add_row(
       source: row.source,
     }
 
-    if not is_planned {
-      stay.kind = :earlier(visa_used(row, people.members[at], stay))
-    }
-
+    if not is_planned { record_visa(edit stay, row, people.members[at], choices) }
+    prove is_from(stay, row, choices, is_planned)
+    spec before = routes
     routes[at].push(stay)
+    prove keeps_stays(before, routes)
+    prove has_row(routes, row, travelers[..done], people.members, is_planned)
   }
 }
 
@@ -151,13 +152,16 @@ fn is_marked(row: Row) -> Bool {
 fn players_on(take routes: List<List<Stay>>, members: [Member]) -> List<Player> {
   require routes.size == members.size
   claim if succeeds {
-    is_roster(result, members) and keeps_stays(old routes, routes_of(result))
+    is_roster(result, members)
+      and keeps_stays(old routes, routes_of(result))
+      and every player in result { has_no_entry_in_doubt(player.journey.stays) }
   }
 
   var players = List<Player>()
   for at, stays in take routes {
     member = members[at]
     route = Journey(stays, member.visas) catch e { fail conflict_mistake(member.name, e) }
+    check_no_entry_in_doubt(member.name, route)
     players.push(Player(member.name, route))
   }
 
@@ -211,10 +215,34 @@ fn earlier_place(row: Row, places: Atlas) -> Place {
   place
 }
 
+// Makes the stay an earlier one, with the visa that it used and any other that it may have.
+fn record_visa(edit stay: Stay, row: Row, member: Member, choices: Choices) {
+  claim if succeeds {
+    stay.kind is :earlier(_)
+      and stay == Stay { ..old stay, kind: stay.kind, visa_in_doubt: stay.visa_in_doubt }
+      and accounts_for_visas(stay, row, choices, member.visas)
+  }
+
+  stay.kind = :earlier(visa_used(row, member, stay))
+  if row.cell("visa") is none {
+    stay.visa_in_doubt = replaced_visa(member.visas, choices, stay)
+  }
+}
+
 // Unless the row says otherwise, an earlier stay used the visa that was valid for it.
 fn visa_used(row: Row, member: Member, stay: Stay) -> Size? {
+  claim if succeeds and row.cell("visa") is none {
+    every at, visa in member.visas {
+      if visa.is_for(stay) and visa.valid.has(stay.days.first) { result == at }
+    }
+  }
+
   var valid = List<Size>()
   for at, visa in member.visas {
+    invariant every done, other in member.visas[..at] {
+      if other.is_for(stay) and other.valid.has(stay.days.first) { valid.has(done) }
+    }
+
     if visa.is_for(stay) and visa.valid.has(stay.days.first) { valid.push(at) }
   }
 
@@ -234,6 +262,32 @@ fn visa_used(row: Row, member: Member, stay: Stay) -> Size? {
   }
 
   try valid.first()
+}
+
+// Returns the first limited visa that was good for the stay's arrival, in a passport that had been
+// replaced by then.
+fn replaced_visa(held: [Visa], choices: Choices, stay: Stay) -> Size? {
+  held.find_where(visa => {
+    visa.valid.has(stay.days.first)
+      and visa.area == stay.area
+      and visa.entries is not none
+      and visa.passport != stay.passport.number
+      and choices.any(
+        older => older.number == visa.passport and older.valid.first <= stay.days.first
+      )
+  })
+}
+
+// Only a stay that begins a visit spends an entry, so this needs the stays in the order of travel.
+fn check_no_entry_in_doubt(name: Str, route: Journey) {
+  for at, stay in route.stays {
+    if stay.visa_in_doubt is some(held) and entry_of(route.stays, at) == at {
+      visa = route.visas[held]
+      message = "{name} may have used visa {visa.name} in replaced passport {visa.passport}; "
+        + "name the passport that was used under \"passports\""
+      fail Mistake { source: stay.source, message }
+    }
+  }
 }
 
 fn conflict_mistake(name: Str, conflict: Conflict) -> Mistake {
@@ -296,7 +350,8 @@ spec fn has_passports(stay: Stay, choices: Choices) -> Bool {
 // order.
 spec fn has_stays(routes: [List<Stay>], rows: [Row], people: Roster, is_planned: Bool) -> Bool {
   every row in rows {
-    people.travelers_in(row) returns travelers and has_row(routes, row, travelers, is_planned)
+    people.travelers_in(row) returns travelers
+      and has_row(routes, row, travelers, people.members, is_planned)
   }
 }
 
@@ -304,14 +359,19 @@ spec fn has_row(
   routes: [List<Stay>],
   row: Row,
   travelers: [(Size, Choices)],
+  members: [Member],
   is_planned: Bool,
 ) -> Bool {
   every (at, choices) in travelers {
-    at < routes.size and any stay in routes[at] { is_from(stay, row, choices, is_planned) }
+    at < routes.size and any stay in routes[at] {
+      is_from(stay, row, choices, is_planned)
+        and (is_planned
+          or (at < members.size and accounts_for_visas(stay, row, choices, members[at].visas)))
+    }
   }
 }
 
-// Whether each row that leaves "visa" blank has its entry counted, for each of its players.
+// Whether each row that begins a visit has its entry counted, for each of its players.
 spec fn counts_entries(players: [Player], rows: [Row], people: Roster) -> Bool {
   every row in rows {
     people.travelers_in(row) returns travelers and every (at, choices) in travelers {
@@ -320,17 +380,18 @@ spec fn counts_entries(players: [Player], rows: [Row], people: Roster) -> Bool {
   }
 }
 
-// If the row's stay begins a visit, it has to have spent every visa that it could have. It can only
-// spend one, so with two, the files have to be refused.
 spec fn counts_entry(route: Journey, row: Row, choices: Choices) -> Bool {
   any at, stay in route.stays {
-    is_from(stay, row, choices, false) and every held, visa in route.visas {
-      if row.cell("visa") is none
-          and is_entry(route.stays, at)
-          and could_spend(stay, choices, visa) {
-        stay.kind is :earlier(some(used)) and used == held
-      }
-    }
+    is_from(stay, row, choices, false)
+      and if is_entry(route.stays, at) { spends_visas(stay, row, choices, route.visas) }
+  }
+}
+
+// Unless its row has something under "visa", a stay has to have spent every visa that it could
+// have. It can only spend one, so with two, the files have to be refused.
+spec fn spends_visas(stay: Stay, row: Row, choices: Choices, held: [Visa]) -> Bool {
+  row.cell("visa") is not none or every at, visa in held {
+    if could_spend(stay, choices, visa) { stay.kind is :earlier(some(used)) and used == at }
   }
 }
 
@@ -343,6 +404,17 @@ spec fn could_spend(stay: Stay, choices: Choices, visa: Visa) -> Bool {
     and any passport in choices {
       passport.number == visa.passport and passport.valid.first <= stay.days.first
     }
+}
+
+// What's known of an earlier stay before it's known whether it begins a visit.
+spec fn accounts_for_visas(stay: Stay, row: Row, choices: Choices, held: [Visa]) -> Bool {
+  stay.visa_in_doubt is not none or spends_visas(stay, row, choices, held)
+}
+
+spec fn has_no_entry_in_doubt(route: [Stay]) -> Bool {
+  every at, stay in route {
+    if is_entry(route, at) { stay.visa_in_doubt is none }
+  }
 }
 
 spec fn routes_of(players: [Player]) -> [List<Stay>] { players.map(player => player.journey.stays) }

@@ -282,14 +282,15 @@ fn World.players_cell(self, players: [Int], edit rng: Rng) -> Text {
 }
 
 // Gives each player's latest leg its visa, and returns the cell that says so: a name that all of
-// them have, a blank if none of them has a choice, or else "none". Nobody changes visas in the
-// middle of a visit.
+// them have, a blank if none of them has a choice, even in a replaced passport, or else "none".
+// Nobody changes visas in the middle of a visit.
 fn World.record_visas(edit self, going: [Int], edit rng: Rng) -> Text {
   valid = going.map(at => @people[at].visas_for_latest_leg())
   named = rng.choice(valid[0].filter(visa => valid.all(own => own.has(visa))))
   is_blank = valid.all(own => own.size <= 1)
     and rng.below(3) > 0
     and going.all(at => @people[at].may_go_on(@people[at].visas_for_latest_leg().first()))
+    and going.all(at => @people[at].replaced_visa(@people[at].legs.size - 1) is none)
   is_named = rng.below(4) > 0 and going.all(at => @people[at].may_go_on(named))
   visa: Int? = if is_named { named } else { none }
   for i, at in going {
@@ -302,14 +303,32 @@ fn World.record_visas(edit self, going: [Int], edit rng: Rng) -> Text {
 
 // Whether NOTES.md lets the latest leg have this visa.
 fn Person.may_go_on(self, visa: Int?) -> Bool {
-  var entry = @legs.size - 1
+  entry = @entry_of(@legs.size - 1)
+  visa is none or entry == @legs.size - 1 or @legs[entry].visa == visa
+}
+
+// Returns the leg that began this one's visit.
+pub fn Person.entry_of(self, at: Int) -> Int {
+  var entry = at
   while entry > 0
       and @legs[entry - 1].area() == @legs[entry].area()
       and @legs[entry - 1].depart == @legs[entry].arrive {
     entry -= 1
   }
 
-  visa is none or entry == @legs.size - 1 or @legs[entry].visa == visa
+  entry
+}
+
+// Returns the visa in a replaced passport that NOTES.md refuses an earlier leg for, if its row
+// leaves "visa" blank.
+pub fn Person.replaced_visa(self, at: Int) -> Int? {
+  leg = @legs[at]
+  if leg.is_named or @entry_of(at) != at { return none }
+  var older = List<Int>()
+  while @papers[older.last() else leg.passport].replaces is some(passport) { older.push(passport) }
+  try @permits.find_where(permit => {
+    permit.entries is not none and older.any(passport => permit.opens(Leg { ..leg, passport }))
+  })
 }
 
 fn Person.visas_for_latest_leg(self) -> List<Int> {
