@@ -49,3 +49,9 @@ pub fn tour_from(texts: Map<Text, Text>) -> Tour {
     concerts: texts["concerts.csv"],
   })
 }
+
+// Returns the mistake that the files are refused for, after its file and line.
+pub fn refusal_from(texts: Map<Text, Text>) -> Text? {
+  _ = tour_from(texts) catch e { return "{e.source.file}:{e.source.line}: {e.message}" }
+  none
+}

@@ -1,0 +1,76 @@
+// Leaves "visa" blank in one earlier row of a made-up tour at a time, and compares what's refused
+// with a model of the rules.
+import ./helpers { refusal_from }
+import ./worlds { Person, World, area_name, random_world }
+
+// The same tour, with nothing under "visa" in this row.
+fn with_blank_visa(take world: World, row: Int) -> World {
+  world.rows[row].text = "{world.rows[row].text.cut_last(',').0},"
+  for edit person in world.people {
+    for edit leg in person.legs {
+      if leg.row == row {
+        leg.visa = person.permits.find_where(permit => permit.opens(leg))
+      }
+    }
+  }
+
+  world
+}
+
+// Calls `check` with each tour, and the row that was made blank.
+fn each_blank_visa(check: fn(World, Int)) {
+  for seed in 0..3000 {
+    world = random_world(u64(seed), with_renewals: seed % 3 > 0)
+    for at, row in world.rows {
+      if row.is_earlier { check(with_blank_visa(world, at), at) }
+    }
+  }
+}
+
+// Returns all that the person's legs may be refused for.
+fn refusals_for(world: World, person: Person, blank_row: Int) -> List<Text> {
+  var found = List<Text>()
+  for at, leg in person.legs {
+    (name, source, area) = (person.name, world.source(leg), area_name(leg.area()))
+    if leg.row == blank_row and person.replaced_visa(at) is some(visa) {
+      owner = world.people.find(person) else panic("they're on the tour")
+      found.push(
+        "{source}: {name} may have used visa V{visa} in replaced passport "
+          + "P{owner}{person.permits[visa].passport}; name the passport that was used under \"passports\""
+      )
+    }
+
+    if leg.row == blank_row and person.permits.count(permit => permit.opens(leg)) > 1 {
+      found.push("{source}: {name} had several visas for {area}, so name one under \"visa\"")
+    }
+
+    entry = person.legs[person.entry_of(at)]
+    if leg.visa is not none and leg.visa != entry.visa {
+      found.push(
+        "{source}: this uses a visa that {name}'s visit didn't begin on in C{entry.country} "
+          + "({world.source(entry)}); add a stay for where they left {area}, or if they didn't, "
+          + "write \"none\" under \"visa\""
+      )
+    }
+  }
+
+  found
+}
+
+test "a blank visa is refused exactly when the model finds it unclear" {
+  set_time_limit(120s)
+  var seen = List<Text>()
+  each_blank_visa((world, row) => {
+    expected = world.people.flat_map(person => refusals_for(world, person, row))
+    if refusal_from(world.texts()) is some(refusal) {
+      expect expected.has(refusal)
+      seen.push(refusal)
+    } else {
+      expect expected == []
+    }
+  })
+
+  for kind in ["replaced passport", "several visas", "didn't begin on"] {
+    expect seen.count(refusal => refusal.contains(kind)) >= 100
+  }
+}
