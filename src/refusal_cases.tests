@@ -133,3 +133,56 @@ test "an earlier stay after a renewal is accepted if no entry is in doubt" with 
     """
   files.expect_result(CommandResult { exit_code: 1, stdout: "{report}\n" })
 }
+
+const ann_and_bo = Case {
+  passports: """
+    player,passport,nationality,issued,expires
+    Ann,P1,UK,2020-01-01,2030-01-01
+    Bo,Q1,UK,2020-01-01,2030-01-01
+    """,
+  itinerary: "players,country,arrive,depart\nAnn; Bo,France,2027-03-01,2027-03-05",
+}
+
+test "a change of visa in a shared row says to split the row first" with scenarios {
+  files = Case {
+    ..ann_and_bo,
+    visas: """
+      visa,passport,destination,from,until,entries
+      A1,P1,Schengen,2026-07-01,2027-01-04,1
+      A2,P1,Schengen,2027-01-05,2027-06-30,1
+      B1,Q1,Schengen,2027-01-01,2027-06-30,1
+      """,
+    earlier: """
+      players,country,arrive,depart,visa
+      Ann,Spain,2027-01-01,2027-01-05,
+      Ann; Bo,France,2027-01-05,2027-01-07,
+      """,
+  }
+
+  message = "earlier.csv:3: this uses a visa that Ann's visit didn't begin on in Spain "
+    + "(earlier.csv:2); add a stay for where they left Schengen, or if they didn't, "
+    + `write "none" under "visa"; `
+    + `first give Ann a row of their own, since "visa" applies to everyone in this row`
+  files.expect_result(refusal(message))
+}
+
+test "several visas say to split the row first, if it has several players" with scenarios {
+  players = each("everyone", "everyone except Ann", "Bo; BO")
+  files = Case {
+    ..ann_and_bo,
+    visas: """
+      visa,passport,destination,from,until,entries
+      A1,P1,Schengen,2027-01-01,2027-06-30,1
+      B1,Q1,Schengen,2027-01-01,2027-06-30,1
+      B2,Q1,Schengen,2027-01-05,2027-06-30,1
+      """,
+    earlier: "players,country,arrive,depart\n{players},France,2027-01-05,2027-01-07",
+  }
+
+  var message: Text = `earlier.csv:2: Bo had several visas for Schengen, so name one under "visa"`
+  if players == "everyone" {
+    message += `; first give Bo a row of their own, since "visa" applies to everyone in this row`
+  }
+
+  files.expect_result(refusal(message))
+}
