@@ -74,3 +74,22 @@ test "a blank visa is refused exactly when the model finds it unclear" {
     expect seen.count(refusal => refusal.contains(kind)) >= 100
   }
 }
+
+// Whatever a refusal is for, what the manager then writes mustn't change another player's visa.
+test "advice about what to write under visa reaches just the player that it's about" {
+  set_time_limit(120s)
+  var shared = 0
+  each_blank_visa((world, _) => {
+    refusal = refusal_from(world.texts()) else return
+    if not refusal.contains(`under "visa"`) { return }
+    in_row = world.people
+      .filter(person => person.legs.any(leg => refusal.starts_with("{world.source(leg)}: ")))
+      .map(person => person.name)
+    moved = in_row.filter(name => refusal.contains("first give {name} a row of their own"))
+    reached = if moved.is_empty() { in_row } else { moved }
+    expect reached == in_row.filter(name => refusal.cut(';').0.contains(name))
+    shared += Int(in_row.size > 1)
+  })
+
+  expect shared >= 100
+}
