@@ -31,6 +31,7 @@
 - A passport's problem is dated at the border, even if it would expire later in the visit. A visa that expires, or a limit that's passed, is a problem from the first day that it doesn't allow.
 - A visit that begins in earlier.csv and runs into the itinerary keeps its passport, visa and first day, and is checked from its first planned day.
 - An earlier stay that continues a visit is refused if it names, or is taken to have used, a visa that the visit didn't begin on, since it's unclear whether an entry was spent. `none` says that it wasn't.
+- That refusal, and the one for several visas, advise what to write under `visa`. If the refused row has several players, each ends by saying to give the player a row of their own first. A name that's written twice is one player.
 - If one day has several problems, the order is: no rule, passport, visa, length of the visit, rolling limit.
 - A missing rule is listed even if it comes after the journey's first problem.
 - Of several visas that would do, a multiple-entry one is used first, and then the one that expires soonest. The report names the ones that a cleared player has to use. If none is valid on arrival, it names the one that expires last.

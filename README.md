@@ -54,7 +54,7 @@ Copy example/ and edit it in a spreadsheet. Save as CSV in UTF-8, with dates wri
 - **Renewals.** Keep the old passport's row, and write its number under `replaces` in the new one's. The old one has to be the same player's, have the same nationality and have been issued on an earlier date, and only one row may replace it. The rows may come in any order, and a renewal may itself be renewed. If all of a player's passports are one such chain, a stay that names none is on the newest that was issued on or before its arrival date, or on the oldest if none was. A row that names a passport uses that one, even if it has been replaced. A visa doesn't move to the new passport.
 - **Visits.** Stays in one area are one visit if each begins on the day that the last ended. A visit spends one visa entry, and is checked against the passport of its first stay. List every country that's entered on the way, or its border isn't checked. Days that no stay covers are taken to be spent outside every area. For a side trip, end the main stay and begin it again afterward.
 - **The date line.** A flight east may land the day before it left. Write `yes` under `date_line` for the stay that it reaches, and `no` or a blank for any other. Give each stop its local dates. Rows that begin on the day that the flight lands, or the day after, have to be in the order of travel: Korea 5 to 5 March, then USA 4 to 4 March with `yes`, then Canada 4 to 9 March. The mark is taken on trust, so never use it for a side trip.
-- **Visas.** `entries` is the number that the visa was issued with, or `multiple`, so put every trip that used one in earlier.csv. An earlier stay is taken to have used the visa that was valid on arrival. If there were several, or it used none, write the visa's name or `none` under `visa`.
+- **Visas.** `entries` is the number that the visa was issued with, or `multiple`, so put every trip that used one in earlier.csv. An earlier stay is taken to have used the visa that was valid on arrival. If there were several, or it used none, write the visa's name or `none` under `visa`. That applies to everyone in the row, so if it's true of just one player, first give them a row of their own.
 - **A visa in a replaced passport.** An earlier stay that begins a visit, names none of the player's passports and leaves `visa` blank is refused if a passport older than the one that the dates give has a visa for that area, valid on arrival, whose entries aren't `multiple`. The message names the first such visa in visas.csv: `Ann may have used visa V in replaced passport P1; name the passport that was used under "passports"`.
 
 ## What's proved, and what's tested

@@ -134,6 +134,7 @@ fn add_row(
       renewals: choices.filter(passport => span.first < passport.valid.first <= span.last),
       trip: row.cell("trip"),
       source: row.source,
+      is_shared: travelers.size > 1,
     }
 
     if not is_planned { record_visa(edit stay, row, people.members[at], choices) }
@@ -258,7 +259,9 @@ fn visa_used(row: Row, member: Member, stay: Stay) -> Size? {
   }
 
   if valid.size > 1 {
-    fail row.mistake("{member.name} had several visas for {stay.area}, so name one under \"visa\"")
+    fail row.mistake(
+      "{member.name} had several visas for {stay.area}, so name one {under_visa(member.name, stay)}"
+    )
   }
 
   try valid.first()
@@ -304,10 +307,18 @@ fn conflict_mistake(name: Str, conflict: Conflict) -> Mistake {
       "{name}'s journey has already reached {other}, so this stay belongs in itinerary.csv"
     :change_of_visa =>
       "this uses a visa that {name}'s visit didn't begin on in {other}; add a stay "
-        + "for where they left {after.area}, or if they didn't, write \"none\" under \"visa\""
+        + "for where they left {after.area}, or if they didn't, write \"none\" "
+        + under_visa(name, after)
   }
 
   Mistake { source: after.source, message }
+}
+
+// Ends any advice about what to write in that column for one player.
+fn under_visa(name: Str, stay: Stay) -> Text {
+  if not stay.is_shared { return "under \"visa\"" }
+  "under \"visa\"; first give {name} a row of their own, "
+    + "since \"visa\" applies to everyone in this row"
 }
 
 fn book(edit players: List<Player>, booked: [Size], concert: Concert) {

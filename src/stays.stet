@@ -20,6 +20,7 @@ pub data Stay {
   visa_in_doubt: Size? = none,  // One in a replaced passport, which an earlier stay may have used.
   trip: Text?,
   source: Source,
+  is_shared: Bool = false,  // Its row has other players too.
 }
 
 // The passport that the stay would be on if its row were changed to arrive on this one of its days.

@@ -40,8 +40,17 @@ fn refusals_for(world: World, person: Person, blank_row: Int) -> List<Text> {
       )
     }
 
+    is_shared = world.people.count(other => other.legs.any(own => own.row == leg.row)) > 1
+    ending = if is_shared {
+      "; first give {name} a row of their own, since \"visa\" applies to everyone in this row"
+    } else {
+      ""
+    }
+
     if leg.row == blank_row and person.permits.count(permit => permit.opens(leg)) > 1 {
-      found.push("{source}: {name} had several visas for {area}, so name one under \"visa\"")
+      found.push(
+        "{source}: {name} had several visas for {area}, so name one under \"visa\"{ending}"
+      )
     }
 
     entry = person.legs[person.entry_of(at)]
@@ -49,7 +58,7 @@ fn refusals_for(world: World, person: Person, blank_row: Int) -> List<Text> {
       found.push(
         "{source}: this uses a visa that {name}'s visit didn't begin on in C{entry.country} "
           + "({world.source(entry)}); add a stay for where they left {area}, or if they didn't, "
-          + "write \"none\" under \"visa\""
+          + "write \"none\" under \"visa\"{ending}"
       )
     }
   }
