@@ -186,3 +186,17 @@ test "several visas say to split the row first, if it has several players" with 
 
   files.expect_result(refusal(message))
 }
+
+// Ann's first day in France is her 91st in Schengen.
+const after_ninety_days = Case {
+  rules: "nationality,destination,visa,limits\nUK,Schengen,no,90 in 180",
+  earlier: "players,country,arrive,depart\nAnn,Spain,2026-11-01,2027-01-29",
+}
+
+test "a misspelled area is refused, however often its row is repeated" with scenarios {
+  repeats = each("", "Spain,Shengen", "Spain,Shengen\nSPAIN,shengen")
+  countries = "country,area\nFrance,Schengen\nSpain,Shengen\n{repeats}"
+  message = `earlier.csv:2: Spain is in "Shengen", which no other country and no rule names; `
+    + "check its spelling in countries.csv, or leave it blank"
+  Case { ..after_ninety_days, countries }.expect_result(refusal(message))
+}
