@@ -18,6 +18,7 @@
 12. Where the dates choose a player's passports, the player gets the same verdict and the same first problem as if those passports had been named by hand, unless an earlier stay is refused under rule 14.
 13. Files that have nothing under `replaces` get the same answers as if there were no such column.
 14. A renewal never silently gives back a visa entry that an earlier stay may have spent.
+15. Repeating a row of countries.csv, in capitals or not, changes nothing but line numbers.
 
 ## Other rules
 - A player has one journey, which is all of their rows in itinerary.csv. A player with none is "not checked", which isn't cleared.

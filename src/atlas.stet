@@ -21,7 +21,8 @@ pub data Place { country: Text, area: Text }
 pub type Atlas {
   places: Map<Text, Place> = Map(),
   listed: Set<Text> = Set(),  // The keys of the places that countries.csv or rules.csv names.
-  mentions: Map<Text, Int> = Map(),  // How many rows of those files name each area.
+  countries: Set<Text> = Set(),  // The keys of the countries that have a row in countries.csv.
+  mentions: Map<Text, Int> = Map(),  // How many countries and rules name each area.
   nationalities: Map<Text, Text> = Map(),
   pub readonly rules: Rules = Map(),
 }
@@ -72,7 +73,7 @@ fn Atlas.add_country(edit self, row: Row) {
   }
 
   area = @find_or_add(row.cell("area") else country)
-  @mentions.increment(area.area)
+  if @countries.add(key_of(country)) { @mentions.increment(area.area) }
   if area.country != area.area { fail row.mistake("{area.country} is already in {area.area}") }
 
   place = @places.get_or_insert(key_of(country), Place { country, area: area.area })
