@@ -200,3 +200,30 @@ test "a misspelled area is refused, however often its row is repeated" with scen
     + "check its spelling in countries.csv, or leave it blank"
   Case { ..after_ninety_days, countries }.expect_result(refusal(message))
 }
+
+test "empty rows above a header are ignored, but count as lines" with scenarios {
+  files = Case {
+    ..after_ninety_days,
+    countries: ",\ncountry,area\nFrance,Schengen\nSpain,Schengen\nSpain,Schengen",
+    visas: ",,,,,\nvisa,passport,destination,from,until,entries",
+    earlier: ";;;\n\n;;;\nplayers;country;arrive;depart\nAnn;Spain;2026-11-01;2027-01-29",
+    itinerary: ",,,\nplayers,country,arrive,depart\nAnn,France,2027-03-01,2027-03-05",
+  }
+
+  report = """
+    Ann: PROBLEM on 2027-03-01 in France (Schengen)
+      This makes 91 days in Schengen out of the last 180. The limit is 90.
+      Trips that contribute:
+        2026-11-01 to 2027-01-29  Spain   adds 90 days  earlier.csv:5
+        2027-03-01 to 2027-03-05  France  adds 1 day    itinerary.csv:3
+      No concerts are at risk.
+
+    1 player: 0 cleared, 1 with a problem, 0 unknown, 0 not checked.
+    """
+  files.expect_result(CommandResult { exit_code: 1, stdout: "{report}\n" })
+}
+
+test "a wrong header below an empty row is refused with its own line" with scenarios {
+  files = Case { itinerary: ",,\nplayers,country,arrive\nAnn,France,2027-03-01" }
+  files.expect_result(refusal(`itinerary.csv:2: the column "depart" is missing`))
+}
