@@ -27,3 +27,49 @@ test "repeating a row of countries.csv changes no answer, whatever its area" (se
     }
   }
 }
+
+table Separator | text: Str {
+  comma         | ","
+  semicolon     | ";"
+  tab           | "\t"
+  bar           | "|"
+}
+
+table EmptyCell | text: Str {
+  bare          | ""
+  spaces        | " \u{a0}"
+  quoted        | "\"\""
+  quoted_space  | "\" \""
+}
+
+type EmptyRow = List<EmptyCell> where it.size <= 9
+type EmptyRows = List<EmptyRow> where 1 <= it.size <= 3
+
+// Adds to each of this file's line numbers. The spacing is dropped, since it depends on their
+// width.
+fn renumbered(answer: Str, file: Str, added: Int) -> List<Text> {
+  answer.words().map(word => {
+    (before, some(after)) = word.cut_text("{file}:") else return copy word
+    digits = after.trim_chars(ascii_set(":);"))
+    line = digits.to_int() else panic("{word} has no line number")
+    "{before}{file}:{line + added}{after[digits.size..]}"
+  })
+}
+
+test "empty rows above any header change nothing but line numbers" (
+  seed: u64,
+  rows: EmptyRows,
+  separator: Separator,
+) {
+  texts = random_world(seed).texts()
+  above = rows.map(row => row.map(cell => cell.text).join(separator.text))
+  for file, text in texts {
+    whole = text.lines().map(line => line.split(',').map(cell => "\"{cell}\"").join(separator.text))
+
+    // Besides the good file, there's one with no rows, one with no header and one with a bad row.
+    for lines in [whole, copy whole[..1], [copy "x"] + whole[1..], whole + [copy "x"]] {
+      expect renumbered(answer_with(texts, file, above + lines), file, 0)
+        == renumbered(answer_with(texts, file, lines), file, above.size)
+    }
+  }
+}
