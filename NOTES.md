@@ -18,7 +18,7 @@
 12. Where the dates choose a player's passports, the player gets the same verdict and the same first problem as if those passports had been named by hand, unless an earlier stay is refused under rule 14.
 13. Files that have nothing under `replaces` get the same answers as if there were no such column.
 14. A renewal never silently gives back a visa entry that an earlier stay may have spent.
-15. Repeating a row of countries.csv, in capitals or not, changes nothing but line numbers.
+15. Repeating a row of countries.csv, in capitals or not, or adding empty rows above a header, changes nothing but line numbers.
 
 ## Other rules
 - A player has one journey, which is all of their rows in itinerary.csv. A player with none is "not checked", which isn't cleared.
@@ -50,6 +50,8 @@
 - A visit keeps the passport of its first stay, even if a renewal is issued before it ends, and a visa stays in the passport that visas.csv gives.
 - A row of passports.csv is refused if the passport under `replaces` isn't in the file, is another player's, has another nationality, wasn't issued on an earlier date, or is already replaced by a row above. These are looked for in the order of the rows, after the rest of passports.csv and before visas.csv.
 - A row that has only a note is a comment and is ignored, as is a row of empty cells. So a trip that's typed only in the `note` column isn't counted.
+- Above the header, a row of empty cells may have any number of cells and any one separator. Below it, the row has to match the header, like any other.
+- A passports.csv with no players is refused with its header's line, and a file that has only empty rows with line 1.
 - A cell with a line break (LF or CR) is refused in any file and column, and in the header, with the line on which its row begins.
 - Only the first mistake in the files is reported, and then there's no report.
 - A break takes one unbroken run, but never all, out of a player's list of planned days. That list is in the order of travel, and has a day of travel once for each of its stays. What's left of a stay keeps its country, its date-line mark and any passport that its row names, even in both parts of a split. If the row names none, each part is on the passport that its own arrival date gives. Earlier stays never change.

@@ -36,7 +36,7 @@ This adds each stopped player's best break to the report: the one stretch to sit
 **A break is taken to be spent outside every area.** If the player would wait somewhere that has a rule, add that stay and check again. A break is only a suggestion, and changes no verdict, total or exit code. To take it, change the player's stays, write them in the order of travel, and take the player out of the concerts that it misses. What's left of a stay keeps what its row has under `passports` and `date_line`, even in both parts of a split. So if the row names no passport, a player who joins on or after the day of a renewal travels on the new one.
 
 ## The files
-Copy example/ and edit it in a spreadsheet. Save as CSV in UTF-8, with dates written as 2027-03-31. All seven files have to be there, even if one has only its header. Columns in *italics* may be blank or left out, and any file may have a `note` column. No cell may have a line break in it, not even a note. Case doesn't matter in names, and a list in a cell has semicolons between its items.
+Copy example/ and edit it in a spreadsheet. Save as CSV in UTF-8, with dates written as 2027-03-31. All seven files have to be there, even if one has only its header. Columns in *italics* may be blank or left out, and any file may have a `note` column. No cell may have a line break in it, not even a note. Rows of empty cells are ignored, above the header or below it, but count in line numbers. Case doesn't matter in names, and a list in a cell has semicolons between its items.
 
 | File | A row is | Columns |
 |-|-|-|

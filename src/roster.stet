@@ -32,7 +32,10 @@ pub fn Roster.read(passports: Str, visas: Str, edit atlas: Atlas) -> Roster {
   var roster = Roster {}
   rows = passports_file.rows(passports)
   for row in rows { roster.add_passport(row, edit atlas) }
-  if roster.members.is_empty() { fail passports_file.mistake(1, "there are no players") }
+  if roster.members.is_empty() {
+    fail passports_file.header_mistake(passports, "there are no players")
+  }
+
   for row in rows { roster.add_renewal(row) }
   for row in visas_file.rows(visas) { roster.add_visa(row, edit atlas) }
   roster

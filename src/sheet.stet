@@ -7,6 +7,9 @@ import ./stays { Source }
 
 const no_line_breaks = "a cell can't have a line break in it"
 
+// All those that `csv.guess_separator` chooses from.
+const separators: List<csv.Separator> = [',', ';', '\t', '|']
+
 pub data Mistake { source: Source, message: Text }
 
 // A file's name and columns. Any file may also have a column called "note", which is ignored.
@@ -22,7 +25,7 @@ pub fn Layout.mistake(self, line: Int, message: Str) -> Mistake {
 // Each line is read by itself, so that stray quotes can't make one row part of another's cell.
 pub fn Layout.rows(self, text: Str) -> List<Row> {
   lines = text.lines()
-  top = lines.find_where(line => not line.is_empty()) else 0
+  top = @find_header(lines)
   header = lines.get(top) else ""
 
   // Only the header is used to guess, since cells may hold lists with semicolons.
@@ -38,6 +41,26 @@ pub fn Layout.rows(self, text: Str) -> List<Row> {
   }
 
   rows
+}
+
+// A mistake that's in no one row is given the header's line.
+pub fn Layout.header_mistake(self, text: Str, message: Str) -> Mistake {
+  @mistake(@find_header(text.lines()) + 1, message)
+}
+
+// Returns the position of the first line that isn't a row of empty cells. Until the header is
+// found, nothing says which separator the file has, or how many cells a row should.
+fn Layout.find_header(self, lines: [Str]) -> Size {
+  for at, line in lines {
+    is_empty = separators.any(separator => {
+      cells = @split(line, at + 1, separator) catch _ { return false }
+      cells.all(cell => unicode.trim(cell).is_empty())
+    })
+
+    if not is_empty { return at }
+  }
+
+  0
 }
 
 // Splits the text of one line into its cells.
