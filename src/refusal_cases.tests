@@ -227,3 +227,15 @@ test "a wrong header below an empty row is refused with its own line" with scena
   files = Case { itinerary: ",,\nplayers,country,arrive\nAnn,France,2027-03-01" }
   files.expect_result(refusal(`itinerary.csv:2: the column "depart" is missing`))
 }
+
+test "text that isn't UTF-8 is refused with its line" with scenarios {
+  scenarios.run(main.main, autostart: false, () => {
+    files = Case {}
+    files.write_files()
+    e_in_latin_1: List<u8> = [0xeb]
+    zoe = concat(["\nZo", e_in_latin_1, ",P2,UK,2020-01-01,2030-01-01\n"])
+    write_file("tour/passports.csv", concat([files.passports, zoe]))
+    expect run_command("tour")
+      == refusal("passports.csv:3: this line isn't UTF-8 text; save the file as CSV in UTF-8")
+  })
+}
