@@ -120,6 +120,38 @@ test "a mistake or a missing file exits with 2, and clears nobody" with scenario
   })
 }
 
+// These are Latin-1, the end and the start of a character, one that's spelled too long, half of a
+// surrogate pair, and the mark that UTF-16 begins with.
+const not_utf8: List<List<u8>> = [
+  [0xeb],
+  [0x80],
+  [0xf0, 0x9f, 0x8e],
+  [0xc0, 0xaf],
+  [0xed, 0xa0, 0x80],
+  [0xff, 0xfe],
+]
+
+test "bad bytes anywhere in any file are refused with the first one's line" (
+  position: u16,
+  kind: u8,
+  is_from_windows: Bool,
+) with scenarios {
+  (name, contents) = example[each(0..example.size)]
+  (mark, ending) = if is_from_windows { ("\u{feff}", "\r\n") } else { ("", "\n") }
+  text = "\n,,\n{contents.utf8_lossy()}"
+  at = Int(position) % (text.size + 1)
+  bad = not_utf8[Int(kind) % not_utf8.size]
+  (before, after) = (text[..at].replace("\n", ending), text[at..].replace("\n", ending))
+  with_example(() => {
+    write_file("tour/{name}", concat([mark, before, bad, after, bad]))
+    expect run_command("tour") == CommandResult {
+      exit_code: 2,
+      stderr: "tourcheck: {name}:{before.split('\n').count()}: this line isn't UTF-8 text; "
+        + "save the file as CSV in UTF-8\n",
+    }
+  })
+}
+
 // Alice is over her limit only because of her earlier stay in Spain.
 test "a misspelled area can't hide an earlier stay" with scenarios {
   area = each("Schengn", "Schengen\u{200b}", "Schengen; EU")
