@@ -8,7 +8,7 @@ import ./atlas
 import ./load
 import ./report
 import ./roster
-import ./sheet { Layout }
+import ./sheet { Layout, Mistake }
 
 // Checks each player's journey against their passports, their visas and the entry rules.
 //
@@ -35,11 +35,17 @@ fn read_files(folder: Path) -> load.Files {
   }
 }
 
-fn read_sheet(folder: Path, layout: Layout) -> Text { io.read_text("{folder}/{layout.file}") }
+fn read_sheet(folder: Path, layout: Layout) -> Text {
+  layout.decode(io.read("{folder}/{layout.file}"))
+}
 
 fn complain(exit_code: u8, message: Str) -> u8 {
   io.print_error("tourcheck: {printf.replace_control_chars(message)}")
   exit_code
+}
+
+fn refuse(mistake: Mistake) -> u8 {
+  complain(2, "{mistake.source.file}:{mistake.source.line}: {mistake.message}")
 }
 
 fn main() -> u8 {
@@ -54,11 +60,14 @@ fn main() -> u8 {
   claim result != 0 or read_files never called or io.with_stdout returned _
 
   options = cli.read<Options>("tourcheck") catch e { return cli.report(e) }
-  files = read_files(options.folder.path()) catch e { return complain(2, e.unquoted()) }
-  plan = load.read_tour(files) catch e {
-    return complain(2, "{e.source.file}:{e.source.line}: {e.message}")
+  files = read_files(options.folder.path()) catch e {
+    return match e {
+      io.Error(error) => complain(2, error.unquoted())
+      Mistake(mistake) => refuse(mistake)
+    }
   }
 
+  plan = load.read_tour(files) catch e { return refuse(e) }
   findings = report.write(plan, with_breaks: options.breaks)
   io.with_stdout(add => add(findings.text)) catch e {
     return complain(3, "the report is incomplete: {e.unquoted()}")

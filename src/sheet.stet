@@ -22,6 +22,13 @@ pub fn Layout.mistake(self, line: Int, message: Str) -> Mistake {
   Mistake { source: Source { file: @file, line }, message }
 }
 
+pub fn Layout.decode(self, contents: [u8]) -> Text {
+  if contents.utf8() is some(text) { return text }
+  bad = contents.find_invalid_utf8() else panic("it isn't all UTF-8")
+  line = contents[..bad].count(byte => byte == '\n') + 1
+  fail @mistake(line, "this line isn't UTF-8 text; save the file as CSV in UTF-8")
+}
+
 // Each line is read by itself, so that stray quotes can't make one row part of another's cell.
 pub fn Layout.rows(self, text: Str) -> List<Row> {
   lines = text.lines()

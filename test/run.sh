@@ -31,8 +31,7 @@ fi
 
 printf 'Zo\353' >> tour/earlier.csv
 expect_exit 2 "$PROGRAM" tour
-expect_text err 'earlier.csv'
-expect_text err 'UTF-8'
+expect_text err "earlier.csv:6: this line isn't UTF-8 text"
 
 rm tour/earlier.csv
 expect_exit 2 "$PROGRAM" tour
