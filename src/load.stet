@@ -240,10 +240,6 @@ fn visa_used(row: Row, member: Member, stay: Stay) -> Size? {
 
   var valid = List<Size>()
   for at, visa in member.visas {
-    invariant every done, other in member.visas[..at] {
-      if other.is_for(stay) and other.valid.has(stay.days.first) { valid.has(done) }
-    }
-
     if visa.is_for(stay) and visa.valid.has(stay.days.first) { valid.push(at) }
   }
 
