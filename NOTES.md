@@ -1,7 +1,12 @@
 # Notes
 
 ## Open questions
-- A break can put off a stay's arrival until a renewal has been issued. If the row names no passport, which one is the rest of that stay on? It's taken to be the renewal, since that's how the row is read once its dates are changed, and rules 10 and 11 would fail otherwise. So the best break may differ from the one that's found with the passports named by hand, though the verdict and the first problem never do.
+- Should an earlier stay that continues a visit be refused if a limited visa in a replaced passport only becomes valid during that visit? Say that Spain is 5 to 10 January, France is 10 to 12, and the visa begins on the 10th. It's accepted and spends nothing, since only a stay that begins a visit is refused for a replaced passport. With no renewal, the same rows are refused as a change of visa.
+- Should the advice to write `yes` under `date_line` also say to split a shared row first? The mark applies to everyone in the row, so it could pass another player's side trip as a flight. Only the advice about `visa` says so.
+
+## Settled questions
+- After a break, the rest of a stay that names no passport is on the one that its new arrival date gives. So the best break may differ from the one that's found with the passports named by hand.
+- Where the files have several mistakes, reporting any one will do.
 
 ## Rules that must always hold
 1. Arrival and departure days both count, but no date counts twice within one area.
@@ -53,7 +58,8 @@
 - Above the header, a row of empty cells may have any number of cells and any one separator. Below it, the row has to match the header, like any other.
 - A passports.csv with no players is refused with its header's line, and a file that has only empty rows with line 1.
 - A cell with a line break (LF or CR) is refused in any file and column, and in the header, with the line on which its row begins.
-- Only the first mistake in the files is reported, and then there's no report.
+- A refusal gives just one mistake, exits with 2 and prints no report.
+- Text that isn't UTF-8 is refused with the line of the file's first bad byte.
 - A break takes one unbroken run, but never all, out of a player's list of planned days. That list is in the order of travel, and has a day of travel once for each of its stays. What's left of a stay keeps its country, its date-line mark and any passport that its row names, even in both parts of a split. If the row names none, each part is on the passport that its own arrival date gives. Earlier stays never change.
 - A break works if what's left is accepted and cleared in the same order of travel. It doesn't if the stays would only be accepted once they were sorted into another order.
 - A break misses a concert if no planned stay that's left has the player in its country on its date.
