@@ -33,7 +33,7 @@ This adds each stopped player's best break to the report: the one stretch to sit
 
 `Leave` is the last day that's kept before the break, and `Join` is the first after it. `Use` lines name the visas to travel on. Ties go to a break at either end of the journey, then to the shortest, and then to the latest. If no break works, or the player has more than 400 planned days, the block says so. A day of travel counts once for each of its stays. "Deputies needed" lists who would miss each concert, and a player with no break is listed under their concerts at risk.
 
-**A break is taken to be spent outside every area.** If the player would wait somewhere that has a rule, add that stay and check again. A break is only a suggestion, and changes no verdict, total or exit code. To take it, change the player's stays, write them in the order of travel, and take the player out of the concerts that it misses. What's left of a stay keeps what its row has under `passports` and `date_line`, even in both parts of a split. So if the row names no passport, a player who joins on or after the day of a renewal travels on the new one.
+**A break is taken to be spent outside every area,** with one exception under [Limits](#limits). If the player would wait somewhere that has a rule, add that stay and check again. A break is only a suggestion, and changes no verdict, total or exit code. To take it, change the player's stays, write them in the order of travel, and take the player out of the concerts that it misses. What's left of a stay keeps what its row has under `passports` and `date_line`, even in both parts of a split. So if the row names no passport, a player who joins on or after the day of a renewal travels on the new one.
 
 ## The files
 Copy example/ and edit it in a spreadsheet. Save as CSV in UTF-8, with dates written as 2027-03-31. All seven files have to be there, even if one has only its header. Columns in *italics* may be blank or left out, and any file may have a `note` column. No cell may have a line break in it, not even a note. Rows of empty cells are ignored, above the header or below it, but count in line numbers. Case doesn't matter in names, and a list in a cell has semicolons between its items.
@@ -56,6 +56,12 @@ Copy example/ and edit it in a spreadsheet. Save as CSV in UTF-8, with dates wri
 - **The date line.** A flight east may land the day before it left. Write `yes` under `date_line` for the stay that it reaches, and `no` or a blank for any other. Give each stop its local dates. Rows that begin on the day that the flight lands, or the day after, have to be in the order of travel: Korea 5 to 5 March, then USA 4 to 4 March with `yes`, then Canada 4 to 9 March. The mark is taken on trust, so never use it for a side trip.
 - **Visas.** `entries` is the number that the visa was issued with, or `multiple`, so put every trip that used one in earlier.csv. An earlier stay is taken to have used the visa that was valid on arrival. If there were several, or it used none, write the visa's name or `none` under `visa`. That applies to everyone in the row, so if it's true of just one player, first give them a row of their own.
 - **A visa in a replaced passport.** An earlier stay that begins a visit, names none of the player's passports and leaves `visa` blank is refused if a passport older than the one that the dates give has a visa for that area, valid on arrival, whose entries aren't `multiple`. The message names the first such visa in visas.csv: `Ann may have used visa V in replaced passport P1; name the passport that was used under "passports"`.
+
+## Limits
+- A country that's left out of its area goes unlisted under "Earlier stays that no rule counts" if it has a rule of its own, for any nationality. Its days don't count toward the area's limit, and nothing says so.
+- An earlier stay's dates are taken on trust. One that's typed in the wrong year is counted in that year, even if the player had no passport then.
+- A break that leaves and joins one area on one date means staying inside it. Going out and back would be another entry.
+- A player who's already in the area when a break begins has to leave, even with no `Leave` line. That happens when an earlier stay runs into the itinerary.
 
 ## What's proved, and what's tested
 Proved, for any journey once it has been read:
@@ -89,8 +95,10 @@ The proofs stop at both ends of the program. These are only tested:
 The tests of those:
 - The report is compared with a slow model that tries every choice of visa, on thousands of made-up tours of up to four players. Each cleared journey is made again on the visas that the report names. The trips that are listed for a visa's problem have to bring it about by themselves.
 - On 2,000 made-up tours with renewals, the report is compared with that model, and has to be the same as when every passport is named by hand.
+- In 3,000 made-up tours, `visa` is left blank in each earlier row in turn. The files have to be refused exactly when a model finds a visa in a replaced passport, several visas or a change of visa, and in its words. No advice about `visa` may apply to another player.
+- Repeating a row of countries.csv, or putting empty rows above any file's header, has to change nothing but line numbers.
 - Breaks are compared with a slow model that lists and sorts them all, on 3,000 made-up tours, a third of them with renewals. Each is written back into the files, which have to be accepted and to clear the player on the visas that it names.
-- A mistake is planted in each kind of cell, and has to be refused with its line. A misspelled place or nationality mustn't clear anyone. If an area that's blank or twice misspelled does, the report has to list its country.
+- A mistake is planted in each kind of cell, and has to be refused with its line. So do bytes that aren't UTF-8, in any file. A misspelled place or nationality mustn't clear anyone. If an area that's blank or twice misspelled does, the report has to list its country.
 - Every file of four lines that can be made from a few rows, blanks and stray quotes is read. Each line that isn't blank has to be its own row, or the first that can't be has to be refused.
 - The example is damaged at every byte. Either that's refused, or the tour holds just what a second, plain reader finds in the files.
 - A script runs ninety players with 1,920 stays each, with and without flights across the date line, and with passports that are renewed every year. Another times `--breaks` for ninety stopped players with 30 stays each, and with 400 planned days each.
