@@ -1,37 +1,6 @@
-// The owner's cases for what's refused and how, which run the real main on a simulated machine.
-import server/scenarios { CommandResult, run_command, write_file }
-import ./main
-
-// The text of each file. There are no concerts.
-data Case {
-  countries: Text = "country,area\nFrance,Schengen\nSpain,Schengen",
-  rules: Text = "nationality,destination,visa,limits\nUK,Schengen,yes,90 in 180",
-  passports: Text = "player,passport,nationality,issued,expires\nAnn,P1,UK,2020-01-01,2030-01-01",
-  visas: Text = "visa,passport,destination,from,until,entries",
-  earlier: Text = "players,country,arrive,depart",
-  itinerary: Text = "players,country,arrive,depart\nAnn,France,2027-03-01,2027-03-05",
-}
-
-fn Case.write_files(self) {
-  write_file("tour/countries.csv", @countries)
-  write_file("tour/rules.csv", @rules)
-  write_file("tour/passports.csv", @passports)
-  write_file("tour/visas.csv", @visas)
-  write_file("tour/earlier.csv", @earlier)
-  write_file("tour/itinerary.csv", @itinerary)
-  write_file("tour/concerts.csv", "concert,date,country,players")
-}
-
-fn Case.expect_result(self, expected: CommandResult) {
-  scenarios.run(main.main, autostart: false, () => {
-    @write_files()
-    expect run_command("tour") == expected
-  })
-}
-
-fn refusal(message: Str) -> CommandResult {
-  CommandResult { exit_code: 2, stderr: "tourcheck: {message}\n" }
-}
+// The owner's cases for what's refused and how.
+import server/scenarios { run_command, write_file }
+import ./cases { Case, not_all_cleared, refused }
 
 const used_replaced = "earlier.csv:2: Ann may have used visa V in replaced passport P1; "
   + "name the passport that was used under \"passports\""
@@ -48,7 +17,7 @@ test "a renewal doesn't make a spent visa look unused" with scenarios {
     itinerary: "players,country,arrive,depart,passports\nAnn,France,2027-03-01,2027-03-05,P1",
   }
 
-  files.expect_result(refusal(used_replaced))
+  expect files.run() == refused(used_replaced)
 }
 
 test "the first limited visa in any older passport is the one that's named" with scenarios {
@@ -70,7 +39,7 @@ test "the first limited visa in any older passport is the one that's named" with
     earlier: "players,country,arrive,depart,passports\nAnn; Bo,Spain,2027-01-10,2027-01-10,Q1",
   }
 
-  files.expect_result(refusal(used_replaced))
+  expect files.run() == refused(used_replaced)
 }
 
 test "an earlier stay after a renewal is accepted if no entry is in doubt" with scenarios {
@@ -131,7 +100,7 @@ test "an earlier stay after a renewal is accepted if no entry is in doubt" with 
 
     6 players: 5 cleared, 1 with a problem, 0 unknown, 0 not checked.
     """
-  files.expect_result(CommandResult { exit_code: 1, stdout: "{report}\n" })
+  expect files.run() == not_all_cleared(report)
 }
 
 const ann_and_bo = Case {
@@ -163,7 +132,7 @@ test "a change of visa in a shared row says to split the row first" with scenari
     + "(earlier.csv:2); add a stay for where they left Schengen, or if they didn't, "
     + `write "none" under "visa"; `
     + `first give Ann a row of their own, since "visa" applies to everyone in this row`
-  files.expect_result(refusal(message))
+  expect files.run() == refused(message)
 }
 
 test "several visas say to split the row first, if it has several players" with scenarios {
@@ -184,7 +153,7 @@ test "several visas say to split the row first, if it has several players" with 
     message += `; first give Bo a row of their own, since "visa" applies to everyone in this row`
   }
 
-  files.expect_result(refusal(message))
+  expect files.run() == refused(message)
 }
 
 // Ann's first day in France is her 91st in Schengen.
@@ -198,7 +167,7 @@ test "a misspelled area is refused, however often its row is repeated" with scen
   countries = "country,area\nFrance,Schengen\nSpain,Shengen\n{repeats}"
   message = `earlier.csv:2: Spain is in "Shengen", which no other country and no rule names; `
     + "check its spelling in countries.csv, or leave it blank"
-  Case { ..after_ninety_days, countries }.expect_result(refusal(message))
+  expect Case { ..after_ninety_days, countries }.run() == refused(message)
 }
 
 test "empty rows above a header are ignored, but count as lines" with scenarios {
@@ -220,22 +189,21 @@ test "empty rows above a header are ignored, but count as lines" with scenarios 
 
     1 player: 0 cleared, 1 with a problem, 0 unknown, 0 not checked.
     """
-  files.expect_result(CommandResult { exit_code: 1, stdout: "{report}\n" })
+  expect files.run() == not_all_cleared(report)
 }
 
 test "a wrong header below an empty row is refused with its own line" with scenarios {
   files = Case { itinerary: ",,\nplayers,country,arrive\nAnn,France,2027-03-01" }
-  files.expect_result(refusal(`itinerary.csv:2: the column "depart" is missing`))
+  expect files.run() == refused(`itinerary.csv:2: the column "depart" is missing`)
 }
 
 test "text that isn't UTF-8 is refused with its line" with scenarios {
-  scenarios.run(main.main, autostart: false, () => {
-    files = Case {}
-    files.write_files()
+  files = Case {}
+  files.on_machine(() => {
     e_in_latin_1: List<u8> = [0xeb]
     zoe = concat(["\nZo", e_in_latin_1, ",P2,UK,2020-01-01,2030-01-01\n"])
     write_file("tour/passports.csv", concat([files.passports, zoe]))
     expect run_command("tour")
-      == refusal("passports.csv:3: this line isn't UTF-8 text; save the file as CSV in UTF-8")
+      == refused("passports.csv:3: this line isn't UTF-8 text; save the file as CSV in UTF-8")
   })
 }

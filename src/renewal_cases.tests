@@ -1,53 +1,29 @@
-// The owner's cases for renewed passports, which run the real main on a simulated machine.
-import server/scenarios { CommandResult, run_command, write_file }
-import ./main
+// The owner's cases for renewed passports.
+import server/scenarios
+import ./cases { Case, all_cleared, not_all_cleared, refused }
 
-const rules = """
-  nationality,destination,visa,limits,months_after_entry,months_after_exit
-  UK; Ireland,Schengen,no,90 in 180,,3
-  China,Schengen,yes,90 in 180,,3
-  UK,Turkey,no,,6,
-  """
-
-// The rows of each file, without its header.
-data Case {
-  passports: Text,
-  visas: Text = "",
-  earlier: Text = "",
-  itinerary: Text,
-  concerts: Text = "",
-}
-
-fn Case.expect_result(self, expected: CommandResult) {
-  scenarios.run(main.main, autostart: false, () => {
-    write_file("tour/countries.csv", "country,area\nFrance,Schengen\nSpain,Schengen\nTurkey,")
-    write_file("tour/rules.csv", rules)
-    write_file(
-      "tour/passports.csv",
-      "player,passport,nationality,issued,expires,replaces\n{@passports}",
-    )
-    write_file("tour/visas.csv", "visa,passport,destination,from,until,entries\n{@visas}")
-    write_file("tour/earlier.csv", "players,country,arrive,depart,passports,visa\n{@earlier}")
-    write_file("tour/itinerary.csv", "players,country,arrive,depart,passports\n{@itinerary}")
-    write_file("tour/concerts.csv", "concert,date,country,players\n{@concerts}")
-    expect run_command("tour") == expected
-  })
-}
-
-fn Case.expect_refusal(self, message: Str) {
-  @expect_result(CommandResult { exit_code: 2, stderr: "tourcheck: {message}\n" })
+const schengen_and_turkey = Case {
+  countries: "country,area\nFrance,Schengen\nSpain,Schengen\nTurkey,",
+  rules: """
+    nationality,destination,visa,limits,months_after_entry,months_after_exit
+    UK; Ireland,Schengen,no,90 in 180,,3
+    China,Schengen,yes,90 in 180,,3
+    UK,Turkey,no,,6,
+    """,
 }
 
 test "a renewal needn't be named on any row" with scenarios {
   files = Case {
+    ..schengen_and_turkey,
     passports: """
+      player,passport,nationality,issued,expires,replaces
       Ann,A1,UK,2017-06-01,2027-06-01,
       Bo,B1,UK,2022-01-01,2032-01-01,
       Ann,A2,UK,2027-02-10,2037-02-10,A1
       """,
-    earlier: "Ann,Spain,2026-12-01,2026-12-10,,",
-    itinerary: "everyone,France,2027-03-01,2027-03-08,",
-    concerts: "Paris,2027-03-02,France,everyone",
+    earlier: "players,country,arrive,depart,passports,visa\nAnn,Spain,2026-12-01,2026-12-10,,",
+    itinerary: "players,country,arrive,depart,passports\neveryone,France,2027-03-01,2027-03-08,",
+    concerts: "concert,date,country,players\nParis,2027-03-02,France,everyone",
   }
 
   report = """
@@ -57,22 +33,26 @@ test "a renewal needn't be named on any row" with scenarios {
 
     2 players: 2 cleared, 0 with a problem, 0 unknown, 0 not checked.
     """
-  files.expect_result(CommandResult { exit_code: 0, stdout: "{report}\n" })
+  expect files.run() == all_cleared(report)
 }
 
 test "a renewal is used from the day of its issue" with scenarios {
   files = Case {
+    ..schengen_and_turkey,
     passports: """
+      player,passport,nationality,issued,expires,replaces
       Ann,A1,UK,2017-08-01,2027-08-01,
       Ann,A2,UK,2027-03-10,2037-03-10,A1
       Bo,B1,UK,2017-08-01,2027-08-01,
       Bo,B2,UK,2027-03-11,2037-03-11,B1
       """,
     itinerary: """
+      players,country,arrive,depart,passports
       everyone,France,2027-03-01,2027-03-04,
       everyone,Turkey,2027-03-10,2027-03-10,
       """,
     concerts: """
+      concert,date,country,players
       Paris,2027-03-02,France,everyone
       Istanbul,2027-03-10,Turkey,everyone
       """,
@@ -94,12 +74,14 @@ test "a renewal is used from the day of its issue" with scenarios {
 
     2 players: 1 cleared, 1 with a problem, 0 unknown, 0 not checked.
     """
-  files.expect_result(CommandResult { exit_code: 1, stdout: "{report}\n" })
+  expect files.run() == not_all_cleared(report)
 }
 
 test "a renewal may be renewed, and each passport has its own visas" with scenarios {
   files = Case {
+    ..schengen_and_turkey,
     passports: """
+      player,passport,nationality,issued,expires,replaces
       Chen,C3,China,2027-04-01,2037-04-01,c2
       Chen,C1,China,2017-02-01,2027-02-01,
       Chen,C2,China,2027-01-05,2028-01-05,c1
@@ -107,12 +89,14 @@ test "a renewal may be renewed, and each passport has its own visas" with scenar
       Bo,B1,UK,2027-04-01,2028-04-01,
       """,
     visas: """
+      visa,passport,destination,from,until,entries
       V1,C1,Schengen,2026-09-01,2026-10-31,1
       V2,C2,Schengen,2027-02-20,2027-03-20,1
       V3,C3,Schengen,2027-04-20,2027-05-20,1
       """,
-    earlier: "Chen,Spain,2026-10-01,2026-10-05,,V1",
+    earlier: "players,country,arrive,depart,passports,visa\nChen,Spain,2026-10-01,2026-10-05,,V1",
     itinerary: """
+      players,country,arrive,depart,passports
       everyone,France,2027-03-01,2027-03-08,
       Chen,Spain,2027-05-01,2027-05-04,
       """,
@@ -130,18 +114,20 @@ test "a renewal may be renewed, and each passport has its own visas" with scenar
 
     2 players: 1 cleared, 1 with a problem, 0 unknown, 0 not checked.
     """
-  files.expect_result(CommandResult { exit_code: 1, stdout: "{report}\n" })
+  expect files.run() == not_all_cleared(report)
 }
 
 test "a passport that's named is used even if it has been replaced" with scenarios {
   files = Case {
+    ..schengen_and_turkey,
     passports: """
+      player,passport,nationality,issued,expires,replaces
       Ann,A1,UK,2017-06-01,2027-06-01,
       Ann,A2,UK,2027-02-10,2037-02-10,A1
       Bo,B1,UK,2017-06-01,2027-06-01,
       Bo,B2,UK,2027-02-10,2037-02-10,B1
       """,
-    itinerary: "everyone,France,2027-03-01,2027-03-08,A1",
+    itinerary: "players,country,arrive,depart,passports\neveryone,France,2027-03-01,2027-03-08,A1",
   }
 
   report = """
@@ -156,58 +142,67 @@ test "a passport that's named is used even if it has been replaced" with scenari
 
     2 players: 1 cleared, 1 with a problem, 0 unknown, 0 not checked.
     """
-  files.expect_result(CommandResult { exit_code: 1, stdout: "{report}\n" })
+  expect files.run() == not_all_cleared(report)
 }
 
 test "a player with a passport outside the chain has to name one" with scenarios {
   files = Case {
+    ..schengen_and_turkey,
     passports: """
+      player,passport,nationality,issued,expires,replaces
       Ann,A1,UK,2017-06-01,2027-06-01,
       Ann,A2,UK,2027-02-10,2037-02-10,A1
       Ann,I1,Ireland,2023-07-01,2033-07-01,
       """,
-    itinerary: "Ann,France,2027-03-01,2027-03-08,",
+    itinerary: "players,country,arrive,depart,passports\nAnn,France,2027-03-01,2027-03-08,",
   }
 
-  files.expect_refusal(`itinerary.csv:2: Ann has several passports, so name one under "passports"`)
+  expect files.run()
+    == refused(`itinerary.csv:2: Ann has several passports, so name one under "passports"`)
 }
 
 test "another player's passport can't be replaced" with scenarios {
   files = Case {
+    ..schengen_and_turkey,
     passports: """
+      player,passport,nationality,issued,expires,replaces
       Ann,A1,UK,2017-06-01,2027-06-01,
       Ann,A2,UK,2027-02-10,2037-02-10,B1
       Bo,B1,UK,2022-01-01,2032-01-01,
       """,
-    itinerary: "everyone,France,2027-03-01,2027-03-08,A2",
+    itinerary: "players,country,arrive,depart,passports\neveryone,France,2027-03-01,2027-03-08,A2",
   }
 
-  files.expect_refusal("passports.csv:3: passport A2 can't replace B1, which is Bo's")
+  expect files.run() == refused("passports.csv:3: passport A2 can't replace B1, which is Bo's")
 }
 
 test "a passport can't be replaced twice" with scenarios {
   files = Case {
+    ..schengen_and_turkey,
     passports: """
+      player,passport,nationality,issued,expires,replaces
       Ann,A2,UK,2027-02-10,2037-02-10,A1
       Ann,A1,UK,2017-06-01,2027-06-01,
       Ann,A3,UK,2027-01-10,2037-01-10,A1
       """,
-    itinerary: "Ann,France,2027-03-01,2027-03-08,A2",
+    itinerary: "players,country,arrive,depart,passports\nAnn,France,2027-03-01,2027-03-08,A2",
   }
 
-  files.expect_refusal("passports.csv:4: passport A3 can't replace A1, which A2 already replaces")
+  expect files.run()
+    == refused("passports.csv:4: passport A3 can't replace A1, which A2 already replaces")
 }
 
 test "a passport can't replace one that was issued on the same day" with scenarios {
   files = Case {
+    ..schengen_and_turkey,
     passports: """
+      player,passport,nationality,issued,expires,replaces
       Ann,A1,UK,2027-02-10,2028-02-10,
       Ann,A2,UK,2027-02-10,2037-02-10,A1
       """,
-    itinerary: "Ann,France,2027-03-01,2027-03-08,A2",
+    itinerary: "players,country,arrive,depart,passports\nAnn,France,2027-03-01,2027-03-08,A2",
   }
 
-  files.expect_refusal(
-    "passports.csv:3: passport A2 can't replace A1, which wasn't issued before it"
-  )
+  expect files.run()
+    == refused("passports.csv:3: passport A2 can't replace A1, which wasn't issued before it")
 }
