@@ -1,50 +1,32 @@
-// The owner's cases for --breaks, which run the real main on a simulated machine.
-import server/scenarios { CommandResult, run_command, write_file }
-import ./main
-
-// `files` has each file's name, on a line that begins with "# ", and then its text.
-fn expect_breaks(files: Str, report: Str) {
-  scenarios.run(main.main, autostart: false, () => {
-    for file in files.trim_prefix("# ").split_text("\n# ") {
-      (name, text) = file.cut('\n')
-      write_file("tour/{name}", text else panic("each file has a header"))
-    }
-
-    expect run_command("--breaks tour") == CommandResult { exit_code: 1, stdout: "{report}\n" }
-  })
-}
+// The owner's cases for --breaks.
+import server/scenarios
+import ./cases { Case, not_all_cleared }
 
 test "a break may put off joining, and miss a concert that wasn't at risk" with scenarios {
-  files = """
-    # countries.csv
-    country,area
-    France,Schengen
-    Germany,Schengen
-    Spain,Schengen
-    # rules.csv
-    nationality,destination,visa,limits
-    UK,Schengen,no,90 in 180
-    # passports.csv
-    player,passport,nationality,issued,expires
-    Ann,PA,UK,2022-01-01,2032-01-01
-    Bo,PB,UK,2022-01-01,2032-01-01
-    # visas.csv
-    visa,passport,destination,from,until,entries
-    # earlier.csv
-    players,country,arrive,depart
-    Ann,Spain,2026-11-01,2027-01-24
-    # itinerary.csv
-    players,country,arrive,depart
-    Ann,France,2027-03-01,2027-03-04
-    Ann,Germany,2027-03-04,2027-03-10
-    Bo,France,2027-03-01,2027-03-04
-    Bo,Germany,2027-03-04,2027-03-10
-    # concerts.csv
-    concert,date,country,players
-    Paris,2027-03-02,France,Ann; Bo
-    Berlin,2027-03-07,Germany,Ann; Bo
-    Munich,2027-03-09,Germany,Ann; Bo
-    """
+  files = Case {
+    countries: "country,area\nFrance,Schengen\nGermany,Schengen\nSpain,Schengen",
+    rules: "nationality,destination,visa,limits\nUK,Schengen,no,90 in 180",
+    passports: """
+      player,passport,nationality,issued,expires
+      Ann,PA,UK,2022-01-01,2032-01-01
+      Bo,PB,UK,2022-01-01,2032-01-01
+      """,
+    earlier: "players,country,arrive,depart\nAnn,Spain,2026-11-01,2027-01-24",
+    itinerary: """
+      players,country,arrive,depart
+      Ann,France,2027-03-01,2027-03-04
+      Ann,Germany,2027-03-04,2027-03-10
+      Bo,France,2027-03-01,2027-03-04
+      Bo,Germany,2027-03-04,2027-03-10
+      """,
+    concerts: """
+      concert,date,country,players
+      Paris,2027-03-02,France,Ann; Bo
+      Berlin,2027-03-07,Germany,Ann; Bo
+      Munich,2027-03-09,Germany,Ann; Bo
+      """,
+  }
+
   report = """
     Ann: PROBLEM on 2027-03-06 in Germany (Schengen)
       This makes 91 days in Schengen out of the last 180. The limit is 90.
@@ -71,44 +53,44 @@ test "a break may put off joining, and miss a concert that wasn't at risk" with 
 
     2 players: 1 cleared, 1 with a problem, 0 unknown, 0 not checked.
     """
-  expect_breaks(files, report)
+  expect files.run("--breaks tour") == not_all_cleared(report)
 }
 
 test "coming back after a break spends another entry" with scenarios {
-  files = """
-    # countries.csv
-    country,area
-    France,Schengen
-    Italy,Schengen
-    Turkey,
-    # rules.csv
-    nationality,destination,visa
-    China,Schengen,yes
-    China,Turkey,yes
-    # passports.csv
-    player,passport,nationality,issued,expires
-    Ann,PA,China,2022-01-01,2032-01-01
-    Bo,PB,China,2022-01-01,2032-01-01
-    # visas.csv
-    visa,passport,destination,from,until,entries
-    V1,PA,Schengen,2027-01-01,2027-12-31,2
-    V2,PB,Schengen,2027-01-01,2027-12-31,1
-    # earlier.csv
-    players,country,arrive,depart
-    # itinerary.csv
-    players,country,arrive,depart
-    Ann,France,2027-03-01,2027-03-05
-    Ann,Turkey,2027-03-05,2027-03-08
-    Ann,Italy,2027-03-08,2027-03-12
-    Bo,France,2027-03-01,2027-03-05
-    Bo,Turkey,2027-03-05,2027-03-08
-    Bo,Italy,2027-03-08,2027-03-12
-    # concerts.csv
-    concert,date,country,players
-    Paris,2027-03-05,France,Ann; Bo
-    Istanbul,2027-03-06,Turkey,Ann; Bo
-    Milan,2027-03-08,Italy,Ann; Bo
-    """
+  files = Case {
+    countries: "country,area\nFrance,Schengen\nItaly,Schengen\nTurkey,",
+    rules: """
+      nationality,destination,visa
+      China,Schengen,yes
+      China,Turkey,yes
+      """,
+    passports: """
+      player,passport,nationality,issued,expires
+      Ann,PA,China,2022-01-01,2032-01-01
+      Bo,PB,China,2022-01-01,2032-01-01
+      """,
+    visas: """
+      visa,passport,destination,from,until,entries
+      V1,PA,Schengen,2027-01-01,2027-12-31,2
+      V2,PB,Schengen,2027-01-01,2027-12-31,1
+      """,
+    itinerary: """
+      players,country,arrive,depart
+      Ann,France,2027-03-01,2027-03-05
+      Ann,Turkey,2027-03-05,2027-03-08
+      Ann,Italy,2027-03-08,2027-03-12
+      Bo,France,2027-03-01,2027-03-05
+      Bo,Turkey,2027-03-05,2027-03-08
+      Bo,Italy,2027-03-08,2027-03-12
+      """,
+    concerts: """
+      concert,date,country,players
+      Paris,2027-03-05,France,Ann; Bo
+      Istanbul,2027-03-06,Turkey,Ann; Bo
+      Milan,2027-03-08,Italy,Ann; Bo
+      """,
+  }
+
   report = """
     Ann: PROBLEM on 2027-03-05 in Turkey
       Turkey needs a visa, and passport PA has none for it.
@@ -147,34 +129,26 @@ test "coming back after a break spends another entry" with scenarios {
 
     2 players: 0 cleared, 2 with a problem, 0 unknown, 0 not checked.
     """
-  expect_breaks(files, report)
+  expect files.run("--breaks tour") == not_all_cleared(report)
 }
 
 test "a break that misses no concert needs no deputy" with scenarios {
-  files = """
-    # countries.csv
-    country,area
-    France,Schengen
-    Germany,Schengen
-    # rules.csv
-    nationality,destination,visa,days_per_visit
-    UK,Schengen,no,5
-    # passports.csv
-    player,passport,nationality,issued,expires
-    Ann,PA,UK,2022-01-01,2032-01-01
-    # visas.csv
-    visa,passport,destination,from,until,entries
-    # earlier.csv
-    players,country,arrive,depart
-    # itinerary.csv
-    players,country,arrive,depart
-    Ann,France,2027-03-01,2027-03-04
-    Ann,Germany,2027-03-04,2027-03-07
-    # concerts.csv
-    concert,date,country,players
-    Paris,2027-03-01,France,Ann
-    Berlin,2027-03-07,Germany,Ann
-    """
+  files = Case {
+    countries: "country,area\nFrance,Schengen\nGermany,Schengen",
+    rules: "nationality,destination,visa,days_per_visit\nUK,Schengen,no,5",
+    passports: "player,passport,nationality,issued,expires\nAnn,PA,UK,2022-01-01,2032-01-01",
+    itinerary: """
+      players,country,arrive,depart
+      Ann,France,2027-03-01,2027-03-04
+      Ann,Germany,2027-03-04,2027-03-07
+      """,
+    concerts: """
+      concert,date,country,players
+      Paris,2027-03-01,France,Ann
+      Berlin,2027-03-07,Germany,Ann
+      """,
+  }
+
   report = """
     Ann: PROBLEM on 2027-03-06 in Germany (Schengen)
       This is day 6 of a visit to Schengen. The limit is 5 days a visit.
@@ -192,40 +166,38 @@ test "a break that misses no concert needs no deputy" with scenarios {
 
     1 player: 0 cleared, 1 with a problem, 0 unknown, 0 not checked.
     """
-  expect_breaks(files, report)
+  expect files.run("--breaks tour") == not_all_cleared(report)
 }
 
 test "a break may end a visit early for a passport, or begin it late for a visa" with scenarios {
-  files = """
-    # countries.csv
-    country,area
-    France,Schengen
-    Germany,Schengen
-    # rules.csv
-    nationality,destination,visa,months_after_exit
-    UK,Schengen,no,3
-    China,Schengen,yes,
-    # passports.csv
-    player,passport,nationality,issued,expires
-    Ann,PA,UK,2022-01-01,2027-06-07
-    Bo,PB,China,2022-01-01,2032-01-01
-    # visas.csv
-    visa,passport,destination,from,until,entries
-    V1,PB,Schengen,2027-03-04,2027-12-31,1
-    # earlier.csv
-    players,country,arrive,depart
-    # itinerary.csv
-    players,country,arrive,depart
-    Ann,France,2027-03-01,2027-03-04
-    Ann,Germany,2027-03-04,2027-03-10
-    Bo,France,2027-03-01,2027-03-04
-    Bo,Germany,2027-03-04,2027-03-10
-    # concerts.csv
-    concert,date,country,players
-    Paris,2027-03-02,France,Ann; Bo
-    Berlin,2027-03-06,Germany,Ann; Bo
-    Munich,2027-03-09,Germany,Ann; Bo
-    """
+  files = Case {
+    countries: "country,area\nFrance,Schengen\nGermany,Schengen",
+    rules: """
+      nationality,destination,visa,months_after_exit
+      UK,Schengen,no,3
+      China,Schengen,yes,
+      """,
+    passports: """
+      player,passport,nationality,issued,expires
+      Ann,PA,UK,2022-01-01,2027-06-07
+      Bo,PB,China,2022-01-01,2032-01-01
+      """,
+    visas: "visa,passport,destination,from,until,entries\nV1,PB,Schengen,2027-03-04,2027-12-31,1",
+    itinerary: """
+      players,country,arrive,depart
+      Ann,France,2027-03-01,2027-03-04
+      Ann,Germany,2027-03-04,2027-03-10
+      Bo,France,2027-03-01,2027-03-04
+      Bo,Germany,2027-03-04,2027-03-10
+      """,
+    concerts: """
+      concert,date,country,players
+      Paris,2027-03-02,France,Ann; Bo
+      Berlin,2027-03-06,Germany,Ann; Bo
+      Munich,2027-03-09,Germany,Ann; Bo
+      """,
+  }
+
   report = """
     Ann: PROBLEM on 2027-03-01 in France (Schengen)
       Passport PA expires on 2027-06-07. It must last until 2027-06-10, 3 months after leaving Schengen on 2027-03-10.
@@ -264,33 +236,23 @@ test "a break may end a visit early for a passport, or begin it late for a visa"
 
     2 players: 0 cleared, 2 with a problem, 0 unknown, 0 not checked.
     """
-  expect_breaks(files, report)
+  expect files.run("--breaks tour") == not_all_cleared(report)
 }
 
 test "a break may part the journey from a visit that began earlier" with scenarios {
-  files = """
-    # countries.csv
-    country,area
-    France,Schengen
-    # rules.csv
-    nationality,destination,visa,days_per_visit
-    UK,Schengen,no,30
-    # passports.csv
-    player,passport,nationality,issued,expires
-    Ann,PA,UK,2022-01-01,2032-01-01
-    # visas.csv
-    visa,passport,destination,from,until,entries
-    # earlier.csv
-    players,country,arrive,depart
-    Ann,France,2027-01-31,2027-03-01
-    # itinerary.csv
-    players,country,arrive,depart
-    Ann,France,2027-03-01,2027-03-06
-    # concerts.csv
-    concert,date,country,players
-    Paris,2027-03-02,France,Ann
-    Lyon,2027-03-05,France,Ann
-    """
+  files = Case {
+    countries: "country,area\nFrance,Schengen",
+    rules: "nationality,destination,visa,days_per_visit\nUK,Schengen,no,30",
+    passports: "player,passport,nationality,issued,expires\nAnn,PA,UK,2022-01-01,2032-01-01",
+    earlier: "players,country,arrive,depart\nAnn,France,2027-01-31,2027-03-01",
+    itinerary: "players,country,arrive,depart\nAnn,France,2027-03-01,2027-03-06",
+    concerts: """
+      concert,date,country,players
+      Paris,2027-03-02,France,Ann
+      Lyon,2027-03-05,France,Ann
+      """,
+  }
+
   report = """
     Ann: PROBLEM on 2027-03-02 in France (Schengen)
       This is day 31 of a visit to Schengen. The limit is 30 days a visit.
@@ -313,39 +275,34 @@ test "a break may part the journey from a visit that began earlier" with scenari
 
     1 player: 0 cleared, 1 with a problem, 0 unknown, 0 not checked.
     """
-  expect_breaks(files, report)
+  expect files.run("--breaks tour") == not_all_cleared(report)
 }
 
 test "an unknown player gets a break if one would do, and an unchecked one gets nothing"
     with scenarios {
-  files = """
-    # countries.csv
-    country,area
-    France,Schengen
-    Serbia,
-    # rules.csv
-    nationality,destination,visa,limits
-    UK,Schengen,no,90 in 180
-    # passports.csv
-    player,passport,nationality,issued,expires
-    Ann,PA,UK,2022-01-01,2032-01-01
-    Bo,PB,Brazil,2022-01-01,2032-01-01
-    Cy,PC,UK,2022-01-01,2032-01-01
-    # visas.csv
-    visa,passport,destination,from,until,entries
-    # earlier.csv
-    players,country,arrive,depart
-    # itinerary.csv
-    players,country,arrive,depart
-    Ann,France,2027-03-01,2027-03-04
-    Ann,Serbia,2027-03-04,2027-03-06
-    Bo,France,2027-03-01,2027-03-04
-    Bo,Serbia,2027-03-04,2027-03-06
-    # concerts.csv
-    concert,date,country,players
-    Paris,2027-03-02,France,Ann; Bo
-    Belgrade,2027-03-05,Serbia,Ann; Bo
-    """
+  files = Case {
+    countries: "country,area\nFrance,Schengen\nSerbia,",
+    rules: "nationality,destination,visa,limits\nUK,Schengen,no,90 in 180",
+    passports: """
+      player,passport,nationality,issued,expires
+      Ann,PA,UK,2022-01-01,2032-01-01
+      Bo,PB,Brazil,2022-01-01,2032-01-01
+      Cy,PC,UK,2022-01-01,2032-01-01
+      """,
+    itinerary: """
+      players,country,arrive,depart
+      Ann,France,2027-03-01,2027-03-04
+      Ann,Serbia,2027-03-04,2027-03-06
+      Bo,France,2027-03-01,2027-03-04
+      Bo,Serbia,2027-03-04,2027-03-06
+      """,
+    concerts: """
+      concert,date,country,players
+      Paris,2027-03-02,France,Ann; Bo
+      Belgrade,2027-03-05,Serbia,Ann; Bo
+      """,
+  }
+
   report = """
     Ann: UNKNOWN on 2027-03-04 in Serbia
       No rule was supplied for UK passports in Serbia.
@@ -383,38 +340,32 @@ test "an unknown player gets a break if one would do, and an unchecked one gets 
 
     3 players: 0 cleared, 0 with a problem, 2 unknown, 1 not checked.
     """
-  expect_breaks(files, report)
+  expect files.run("--breaks tour") == not_all_cleared(report)
 }
 
 test "a break that takes a date-line flight also takes the day that it gained" with scenarios {
-  files = """
-    # countries.csv
-    country,area
-    Japan,
-    USA,
-    Canada,
-    # rules.csv
-    nationality,destination,visa
-    China,Japan,no
-    China,USA,yes
-    China,Canada,no
-    # passports.csv
-    player,passport,nationality,issued,expires
-    Ann,PA,China,2022-01-01,2032-01-01
-    # visas.csv
-    visa,passport,destination,from,until,entries
-    # earlier.csv
-    players,country,arrive,depart
-    # itinerary.csv
-    players,country,arrive,depart,date_line
-    Ann,Japan,2027-03-01,2027-03-05,
-    Ann,USA,2027-03-04,2027-03-04,yes
-    Ann,Canada,2027-03-04,2027-03-09,
-    # concerts.csv
-    concert,date,country,players
-    Tokyo,2027-03-05,Japan,Ann
-    Vancouver,2027-03-06,Canada,Ann
-    """
+  files = Case {
+    countries: "country,area\nJapan,\nUSA,\nCanada,",
+    rules: """
+      nationality,destination,visa
+      China,Japan,no
+      China,USA,yes
+      China,Canada,no
+      """,
+    passports: "player,passport,nationality,issued,expires\nAnn,PA,China,2022-01-01,2032-01-01",
+    itinerary: """
+      players,country,arrive,depart,date_line
+      Ann,Japan,2027-03-01,2027-03-05,
+      Ann,USA,2027-03-04,2027-03-04,yes
+      Ann,Canada,2027-03-04,2027-03-09,
+      """,
+    concerts: """
+      concert,date,country,players
+      Tokyo,2027-03-05,Japan,Ann
+      Vancouver,2027-03-06,Canada,Ann
+      """,
+  }
+
   report = """
     Ann: PROBLEM on 2027-03-04 in USA
       USA needs a visa, and passport PA has none for it.
@@ -431,35 +382,31 @@ test "a break that takes a date-line flight also takes the day that it gained" w
 
     1 player: 0 cleared, 1 with a problem, 0 unknown, 0 not checked.
     """
-  expect_breaks(files, report)
+  expect files.run("--breaks tour") == not_all_cleared(report)
 }
 
 test "a break is searched for in 400 days, and not in 401" with scenarios {
-  files = """
-    # countries.csv
-    country,area
-    France,Schengen
-    # rules.csv
-    nationality,destination,visa,limits
-    UK,Schengen,no,399 in 500
-    # passports.csv
-    player,passport,nationality,issued,expires
-    Ann,PA,UK,2022-01-01,2032-01-01
-    Bo,PB,UK,2022-01-01,2032-01-01
-    # visas.csv
-    visa,passport,destination,from,until,entries
-    # earlier.csv
-    players,country,arrive,depart
-    # itinerary.csv
-    players,country,arrive,depart
-    Ann,France,2027-01-01,2028-02-04
-    Bo,France,2027-01-01,2028-02-05
-    # concerts.csv
-    concert,date,country,players
-    Paris,2027-01-10,France,Ann; Bo
-    Lyon,2027-12-01,France,Ann; Bo
-    Nice,2028-02-05,France,Bo
-    """
+  files = Case {
+    countries: "country,area\nFrance,Schengen",
+    rules: "nationality,destination,visa,limits\nUK,Schengen,no,399 in 500",
+    passports: """
+      player,passport,nationality,issued,expires
+      Ann,PA,UK,2022-01-01,2032-01-01
+      Bo,PB,UK,2022-01-01,2032-01-01
+      """,
+    itinerary: """
+      players,country,arrive,depart
+      Ann,France,2027-01-01,2028-02-04
+      Bo,France,2027-01-01,2028-02-05
+      """,
+    concerts: """
+      concert,date,country,players
+      Paris,2027-01-10,France,Ann; Bo
+      Lyon,2027-12-01,France,Ann; Bo
+      Nice,2028-02-05,France,Bo
+      """,
+  }
+
   report = """
     Ann: PROBLEM on 2028-02-04 in France (Schengen)
       This makes 400 days in Schengen out of the last 500. The limit is 399.
@@ -485,5 +432,5 @@ test "a break is searched for in 400 days, and not in 401" with scenarios {
 
     2 players: 0 cleared, 2 with a problem, 0 unknown, 0 not checked.
     """
-  expect_breaks(files, report)
+  expect files.run("--breaks tour") == not_all_cleared(report)
 }
