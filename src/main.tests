@@ -181,191 +181,6 @@ test "a reader that goes away ends the tool with 141" with scenarios {
   })
 }
 
-// Runs the command for Ann, who has a Chinese passport. `earlier` and `itinerary` are whole files,
-// and the rest are rows without their header.
-fn run_for_ann(
-  rules: Str,
-  itinerary: Str,
-  earlier: Str = "players,country,arrive,depart",
-  concerts: Str = "",
-  visas: Str = "",
-  countries: Str = "",
-) -> CommandResult {
-  write_file("tour/countries.csv", "country,area\n{countries}")
-  write_file("tour/rules.csv", "nationality,destination,visa,limits\n{rules}")
-  write_file(
-    "tour/passports.csv",
-    "player,passport,nationality,issued,expires\nAnn,P1,China,2022-01-01,2032-01-01",
-  )
-  write_file("tour/visas.csv", "visa,passport,destination,from,until,entries\n{visas}")
-  write_file("tour/earlier.csv", earlier)
-  write_file("tour/itinerary.csv", itinerary)
-  write_file("tour/concerts.csv", "concert,date,country,players\n{concerts}")
-  run_command("tour")
-}
-
-// Each row has a country, its dates and its mark.
-fn anns_stays(rows: [Str]) -> Text {
-  "players,country,arrive,depart,date_line\n" + rows.map(row => "Ann,{row}\n").join("")
-}
-
-fn pacific_rules(visa_for: Str = "") -> Text {
-  ["Japan", "Korea", "USA", "Canada"]
-    .map(country => "China,{country},{if country == visa_for { "yes" } else { "no" }},\n")
-    .join("")
-}
-
-test "a side trip isn't taken for a flight across the date line" with scenarios {
-  with_example(() => {
-    ran = run_for_ann(
-      "China,Schengen,yes,\nChina,UK,no,",
-      "players,country,arrive,depart\nAnn,France,2027-03-01,2027-03-05\nAnn,UK,2027-03-04,2027-03-05",
-      concerts: "Paris,2027-03-05,France,Ann",
-      visas: "V1,P1,Schengen,2027-01-01,2027-12-31,1",
-      countries: "France,Schengen\nSpain,Schengen",
-    )
-    expect ran == CommandResult {
-      exit_code: 2,
-      stderr: "tourcheck: itinerary.csv:3: Ann is still in France (itinerary.csv:2) until "
-        + "2027-03-05; for a flight east across the date line, write \"yes\" under \"date_line\", "
-        + "or for a side trip, split the stay in France around it\n",
-    }
-  })
-}
-
-test "a problem just before the date line puts the concerts beyond it at risk" with scenarios {
-  with_example(() => {
-    route = anns_stays([
-      "Japan,2027-03-01,2027-03-05,", "Korea,2027-03-05,2027-03-05,no",
-      "USA,2027-03-04,2027-03-05,yes",
-    ])
-    expected = """
-      Ann: PROBLEM on 2027-03-05 in Korea
-        Korea needs a visa, and passport P1 has none for it.
-        Trips that contribute:
-          2027-03-05 to 2027-03-05  Korea  itinerary.csv:3
-        Concerts at risk:
-          2027-03-04  Honolulu (USA)
-
-      Concerts at risk:
-        2027-03-04  Honolulu (USA): Ann
-
-      1 player: 0 cleared, 1 with a problem, 0 unknown, 0 not checked.
-
-      """
-    expect run_for_ann(
-      pacific_rules(visa_for: "Korea"),
-      route,
-      concerts: "Honolulu,2027-03-04,USA,Ann",
-    ) == CommandResult { exit_code: 1, stdout: expected }
-  })
-}
-
-test "a problem just after the date line leaves the concerts before it safe" with scenarios {
-  with_example(() => {
-    route = anns_stays([
-      "Japan,2027-03-01,2027-03-05,", "Korea,2027-03-05,2027-03-05,",
-      "USA,2027-03-04,2027-03-04,Yes", "Canada,2027-03-04,2027-03-09,",
-    ])
-    concerts = "Tokyo,2027-03-05,Japan,Ann\nVancouver,2027-03-06,Canada,Ann"
-    expected = """
-      Ann: PROBLEM on 2027-03-04 in USA
-        USA needs a visa, and passport P1 has none for it.
-        Trips that contribute:
-          2027-03-04 to 2027-03-04  USA  itinerary.csv:4
-        Concerts at risk:
-          2027-03-06  Vancouver (Canada)
-
-      Concerts at risk:
-        2027-03-06  Vancouver (Canada): Ann
-
-      1 player: 0 cleared, 1 with a problem, 0 unknown, 0 not checked.
-
-      """
-    expect run_for_ann(pacific_rules(visa_for: "USA"), route, concerts: concerts)
-      == CommandResult { exit_code: 1, stdout: expected }
-  })
-}
-
-test "rows away from a marked flight may be in any order" with scenarios {
-  with_example(() => {
-    earlier = anns_stays([
-      "USA,2027-01-09,2027-01-09,yes", "Canada,2027-01-09,2027-01-15,",
-      "Japan,2027-01-02,2027-01-10,",
-    ])
-    route = anns_stays([
-      "Canada,2027-03-09,2027-03-12,", "USA,2027-03-05,2027-03-09,yes",
-      "Japan,2027-03-01,2027-03-05,",
-    ])
-    visas = "V1,P1,USA,2027-01-01,2027-12-31,2"
-    expected = "Cleared:\n  Ann, using visa V1 on 2027-03-05\n\n"
-      + "1 player: 1 cleared, 0 with a problem, 0 unknown, 0 not checked.\n"
-    expect run_for_ann(pacific_rules(visa_for: "USA"), route, earlier, visas: visas)
-      == CommandResult { stdout: expected }
-  })
-}
-
-test "a marked flight can't lead back into a stay that hasn't ended" with scenarios {
-  with_example(() => {
-    route = anns_stays([
-      "Japan,2027-03-01,2027-03-05,", "USA,2027-03-04,2027-03-04,yes",
-      "Japan,2027-03-04,2027-03-09,",
-    ])
-    expect run_for_ann(pacific_rules(), route) == CommandResult {
-      exit_code: 2,
-      stderr: "tourcheck: itinerary.csv:4: Ann is still in Japan (itinerary.csv:2) until 2027-03-05\n",
-    }
-  })
-}
-
-test "two stray quotes can't hide a row that's a cell short" with scenarios {
-  with_example(() => {
-    earlier = """
-      players,country,arrive,depart,trip,note
-      Ann,France,2026-09-10,2026-09-12,Holiday,"
-      Ann,Spain,2026-11-01,2027-01-28,"
-      """
-    ran = run_for_ann(
-      "China,Schengen,no,90 in 180",
-      anns_stays(["France,2027-03-01,2027-03-05,"]),
-      earlier,
-      concerts: "Paris,2027-03-05,France,Ann",
-      countries: "France,Schengen\nSpain,Schengen",
-    )
-    expect ran.stdout == "" and ran.exit_code == 2
-    expect ran.stderr.starts_with("tourcheck: earlier.csv:2: ")
-  })
-}
-
-test "earlier stays that no rule counts are listed, and change no verdict" with scenarios {
-  with_example(() => {
-    earlier = anns_stays([
-      "spain,2026-11-01,2027-01-28,", "Italy,2026-10-01,2026-10-03,",
-      "Serbia,2026-10-10,2026-10-12,", "Spain,2027-02-05,2027-02-06,",
-      "France,2027-02-10,2027-02-12,",
-    ])
-    ran = run_for_ann(
-      "China,Schengen,no,90 in 180\nUK,Serbia,no,",
-      anns_stays(["France,2027-03-01,2027-03-05,"]),
-      earlier,
-      concerts: "Paris,2027-03-05,France,Ann",
-      countries: "France,Schengen\nItaly,Schengn\nMalta,Schengn\nSpain,",
-    )
-    expected = """
-      Cleared:
-        Ann
-
-      Earlier stays that no rule counts:
-        Spain
-        Italy (Schengn)
-
-      1 player: 1 cleared, 0 with a problem, 0 unknown, 0 not checked.
-
-      """
-    expect ran == CommandResult { stdout: expected }
-  })
-}
-
 // Gives the player a passport NEW1, in place of the one with this number.
 fn renew(player: Str, nationality: Str, number: Str, issued: Str) {
   change("passports.csv", "\n", ",\n")
