@@ -1,9 +1,11 @@
+import ./cases { Case }
+import ./helpers { refusal_from, tour_from }
+
 const two_visas = "V1,A1,Schengen,2027-01-01,2027-12-31,1\nV2,A1,Schengen,2027-02-01,2027-12-31,1"
 
 // Each argument has the rows of its file, without the header.
-fn files_of(itinerary: Str = "", earlier: Str = "", concerts: Str = "", visas: Str = "") -> Files {
-  Files {
-    countries: "country,area\nFrance,Schengen\nSpain,Schengen",
+fn files_of(itinerary: Str = "", earlier: Str = "", concerts: Str = "", visas: Str = "") -> Case {
+  Case {
     rules: "nationality,destination,visa\nUK,Japan,no",
     passports: "player,passport,nationality,issued,expires\nAnn,A1,UK,2020-01-01,2030-01-01\n"
       + "Bo,B1,UK,2020-01-01,2030-01-01",
@@ -15,23 +17,17 @@ fn files_of(itinerary: Str = "", earlier: Str = "", concerts: Str = "", visas: S
 }
 
 // The rows of both files end with "date_line".
-fn marked_files(itinerary: Str = "", earlier: Str = "") -> Files {
+fn marked_files(itinerary: Str = "", earlier: Str = "") -> Case {
   header = "players,country,arrive,depart,date_line"
-  Files { ..files_of(), itinerary: "{header}\n{itinerary}", earlier: "{header}\n{earlier}" }
+  Case { ..files_of(), itinerary: "{header}\n{itinerary}", earlier: "{header}\n{earlier}" }
 }
 
 fn tour_of(itinerary: Str = "", earlier: Str = "", concerts: Str = "", visas: Str = "") -> Tour {
-  read_tour(files_of(itinerary, earlier, concerts, visas))
-}
-
-fn refusal_of(files: Files) -> Text {
-  _ = read_tour(files) catch e { return "{e.source.file}:{e.source.line}: {e.message}" }
-
-  "no mistake"
+  tour_from(files_of(itinerary, earlier, concerts, visas).texts())
 }
 
 fn mistake_in(itinerary: Str = "", earlier: Str = "", concerts: Str = "", visas: Str = "") -> Text {
-  refusal_of(files_of(itinerary, earlier, concerts, visas))
+  refusal_from(files_of(itinerary, earlier, concerts, visas).texts()) else "no mistake"
 }
 
 test "each player gets their own stays and concerts, in order of date" {
@@ -92,9 +88,11 @@ test "a stay is marked by yes, isn't by no or a blank, and is refused for anythi
     row = "Ann,Japan,2027-03-01,2027-03-05,{cell}"
     files = if is_planned { marked_files(row) } else { marked_files(earlier: row) }
     if cell is "east" | "y" {
-      expect refusal_of(files).ends_with(":2: \"date_line\" must be yes or no, not \"{cell}\"")
+      file = if is_planned { "itinerary.csv" } else { "earlier.csv" }
+      expect refusal_from(files.texts())
+        == "{file}:2: \"date_line\" must be yes or no, not \"{cell}\""
     } else {
-      stay = read_tour(files).players[0].journey.stays[0]
+      stay = tour_from(files.texts()).players[0].journey.stays[0]
       expect stay.is_across_date_line == (cell is "yes" | " YES")
     }
   }
@@ -102,21 +100,21 @@ test "a stay is marked by yes, isn't by no or a blank, and is refused for anythi
 
 test "a flight across the date line can't hide an overlap in one area" {
   there = "Ann,France,2027-03-01,2027-03-05,\nAnn,Japan,2027-03-04,2027-03-05,yes\n"
-  expect refusal_of(marked_files(there + "Ann,Spain,2027-03-04,2027-03-09,yes"))
+  expect refusal_from(marked_files(there + "Ann,Spain,2027-03-04,2027-03-09,yes").texts())
     == "itinerary.csv:4: Ann is still in France (itinerary.csv:2) until 2027-03-05"
-  expect refusal_of(marked_files(there + "Ann,Spain,2027-03-05,2027-03-09,")) == "no mistake"
+  expect refusal_from(marked_files(there + "Ann,Spain,2027-03-05,2027-03-09,").texts()) is none
 }
 
-fn anns_route(files: Files) -> List<Text> {
-  read_tour(files).players[0].journey.stays.map(stay => stay.country)
+fn anns_route(files: Case) -> List<Text> {
+  tour_from(files.texts()).players[0].journey.stays.map(stay => stay.country)
 }
 
 test "a stop on either side of the date line is written with its own date" {
   before = "Ann,Australia,2027-03-01,2027-03-05,\nAnn,NZ,2027-03-05,2027-03-05,\n"
   beyond = "Ann,US,2027-03-04,2027-03-04,yes\nAnn,Mexico,2027-03-04,2027-03-09,"
   expect anns_route(marked_files(before + beyond)) == ["Australia", "NZ", "US", "Mexico"]
-  expect refusal_of(marked_files(before + beyond.replace("yes", "no")))
-    .starts_with("itinerary.csv:4: Ann is still in Australia")
+  unmarked = marked_files(before + beyond.replace("yes", "no")).texts()
+  expect refusal_from(unmarked)?.starts_with("itinerary.csv:4: Ann is still in Australia") == true
 }
 
 test "around a marked flight, earlier.csv comes first" {
