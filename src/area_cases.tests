@@ -1,4 +1,4 @@
-// Cases for which area a country is in, and for the countries that may have been left out of one.
+// Cases for shared areas: which one a country is in, and moving inside one.
 import server/scenarios
 import ./cases { Case, all_cleared, refused }
 
@@ -41,4 +41,67 @@ test "earlier stays that no rule counts are listed, and change no verdict" with 
     1 player: 1 cleared, 0 with a problem, 0 unknown, 0 not checked.
     """
   expect files.run() == all_cleared(report)
+}
+
+test "an earlier stay is accepted once a rule or a second country names its area" with scenarios {
+  files = Case {
+    countries: """
+      country,area
+      France,Schengen
+      Spain,Schengen
+      Kenya,EAC
+      Peru,Andes
+      Chile,andes
+      """,
+    rules: """
+      nationality,destination,visa,limits
+      UK,Schengen,no,90 in 180
+      Brazil,eac,no,
+      Brazil,Japan,no,
+      """,
+    earlier: """
+      players,country,arrive,depart
+      Ann,Kenya,2026-10-01,2026-10-05
+      Ann,PERU,2026-11-01,2026-11-05
+      Ann,Japan,2026-12-01,2026-12-05
+      """,
+  }
+
+  report = """
+    Cleared:
+      Ann
+
+    Earlier stays that no rule counts:
+      Peru (Andes)
+
+    1 player: 1 cleared, 0 with a problem, 0 unknown, 0 not checked.
+    """
+  expect files.run() == all_cleared(report)
+}
+
+test "a visa for a country doesn't stand in for its row in countries.csv" with scenarios {
+  files = Case {
+    rules: "nationality,destination,visa,limits\nUK,Schengen,no,90 in 180",
+    visas: "visa,passport,destination,from,until,entries\nV,P1,Italy,2027-01-01,2027-06-30,1",
+    earlier: "players,country,arrive,depart\nAnn,Italy,2027-01-05,2027-01-10",
+  }
+
+  expect files.run()
+    == refused("earlier.csv:2: add Italy to countries.csv, with its shared area if it's in one")
+}
+
+test "a night between two stays in one area is refused as unclear" with scenarios {
+  files = Case {
+    rules: "nationality,destination,visa,limits\nUK,Schengen,no,90 in 180",
+    itinerary: """
+      players,country,arrive,depart
+      Ann,France,2027-03-01,2027-03-05
+      Ann,Spain,2027-03-06,2027-03-09
+      """,
+  }
+
+  message = "itinerary.csv:3: Ann leaves France (itinerary.csv:2) the day before this; "
+    + "make the dates meet if the night is spent in Schengen, "
+    + "or add a stay for where it's spent"
+  expect files.run() == refused(message)
 }

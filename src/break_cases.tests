@@ -1,4 +1,4 @@
-// The owner's cases for --breaks.
+// Cases for --breaks.
 import server/scenarios
 import ./cases { Case, not_all_cleared }
 

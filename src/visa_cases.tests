@@ -1,6 +1,6 @@
 // Cases for which visa a stay uses, and for the earlier stays that leave that unclear.
 import server/scenarios
-import ./cases { Case, not_all_cleared, refused }
+import ./cases { Case, all_cleared, not_all_cleared, refused }
 
 const used_replaced = "earlier.csv:2: Ann may have used visa V in replaced passport P1; "
   + "name the passport that was used under \"passports\""
@@ -154,4 +154,105 @@ test "several visas say to split the row first, if it has several players" with 
   }
 
   expect files.run() == refused(message)
+}
+
+test "a visa in a replaced passport is no reason to refuse a stay that continues a visit"
+    with scenarios {
+  files = Case {
+    passports: """
+      player,passport,nationality,issued,expires,replaces
+      Ann,P1,UK,2020-01-01,2030-01-01,
+      Ann,P2,UK,2027-01-01,2037-01-01,P1
+      """,
+    visas: "visa,passport,destination,from,until,entries\nV,P1,Schengen,2027-01-10,2027-06-30,1",
+    earlier: """
+      players,country,arrive,depart
+      Ann,Spain,2027-01-05,2027-01-10
+      Ann,France,2027-01-10,2027-01-12
+      """,
+    itinerary: "players,country,arrive,depart,passports\nAnn,France,2027-03-01,2027-03-05,P1",
+  }
+
+  report = """
+    Cleared:
+      Ann, using visa V on 2027-03-01
+
+    1 player: 1 cleared, 0 with a problem, 0 unknown, 0 not checked.
+    """
+  expect files.run() == all_cleared(report)
+}
+
+test "a name that's written twice doesn't make a row shared" with scenarios {
+  files = Case {
+    visas: """
+      visa,passport,destination,from,until,entries
+      V,P1,Schengen,2027-01-01,2027-06-30,1
+      W,P1,Schengen,2027-01-05,2027-06-30,1
+      """,
+    earlier: "players,country,arrive,depart\nAnn; ANN,Spain,2027-01-05,2027-01-10",
+  }
+
+  expect files.run()
+    == refused(`earlier.csv:2: Ann had several visas for Schengen, so name one under "visa"`)
+}
+
+test "a multiple-entry visa is used first, and then the one that expires soonest" with scenarios {
+  files = Case {
+    visas: """
+      visa,passport,destination,from,until,entries
+      A,P1,Schengen,2027-01-01,2027-12-31,1
+      B,P1,Schengen,2027-01-01,2027-04-30,1
+      M,P1,Schengen,2027-03-10,2027-03-20,multiple
+      """,
+    itinerary: """
+      players,country,arrive,depart
+      Ann,France,2027-03-01,2027-03-03
+      Ann,Spain,2027-03-10,2027-03-12
+      Ann,France,2027-03-19,2027-03-22
+      """,
+  }
+
+  report = """
+    Cleared:
+      Ann, using visa B on 2027-03-01, visa M on 2027-03-10, visa A on 2027-03-19
+
+    1 player: 1 cleared, 0 with a problem, 0 unknown, 0 not checked.
+    """
+  expect files.run() == all_cleared(report)
+}
+
+test "a visa that expires during the visit is used if no better one is left" with scenarios {
+  files = Case {
+    visas: """
+      visa,passport,destination,from,until,entries
+      V,P1,Schengen,2027-03-09,2027-03-11,1
+      W,P1,Schengen,2027-01-01,2027-06-30,1
+      """,
+    itinerary: """
+      players,country,arrive,depart
+      Ann,France,2027-03-01,2027-03-04
+      Ann,Spain,2027-03-10,2027-03-13
+      """,
+    concerts: """
+      concert,date,country,players
+      Madrid,2027-03-11,Spain,Ann
+      Seville,2027-03-12,Spain,Ann
+      """,
+  }
+
+  report = """
+    Ann: PROBLEM on 2027-03-12 in Spain (Schengen)
+      Visa V expires on 2027-03-11, before leaving Schengen on 2027-03-13.
+      Trips that contribute:
+        2027-03-01 to 2027-03-04  France  takes an entry of W  itinerary.csv:2
+        2027-03-10 to 2027-03-13  Spain                        itinerary.csv:3
+      Concerts at risk:
+        2027-03-12  Seville (Spain)
+
+    Concerts at risk:
+      2027-03-12  Seville (Spain): Ann
+
+    1 player: 0 cleared, 1 with a problem, 0 unknown, 0 not checked.
+    """
+  expect files.run() == not_all_cleared(report)
 }

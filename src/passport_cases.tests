@@ -1,4 +1,4 @@
-// The owner's cases for renewed passports.
+// Cases for a passport's dates, and for renewals.
 import server/scenarios
 import ./cases { Case, all_cleared, not_all_cleared, refused }
 
@@ -205,4 +205,37 @@ test "a passport can't replace one that was issued on the same day" with scenari
 
   expect files.run()
     == refused("passports.csv:3: passport A2 can't replace A1, which wasn't issued before it")
+}
+
+test "a passport's age and its months left are counted on the calendar" with scenarios {
+  files = Case {
+    rules: "nationality,destination,visa,months_after_exit,max_passport_years\nUK,Schengen,no,3,10",
+    passports: """
+      player,passport,nationality,issued,expires
+      Ann,A1,UK,2017-11-25,2028-08-25
+      Bo,B1,UK,2017-11-26,2028-02-29
+      Cy,C1,UK,2018-02-28,2028-02-28
+      """,
+    itinerary: "players,country,arrive,depart\neveryone,France,2027-11-25,2027-11-30",
+  }
+
+  report = """
+    Ann: PROBLEM on 2027-11-25 in France (Schengen)
+      Passport A1 has the issue date 2017-11-25. It must be under 10 years old on entering Schengen on 2027-11-25.
+      Trips that contribute:
+        2027-11-25 to 2027-11-30  France  itinerary.csv:2
+      No concerts are at risk.
+
+    Cy: PROBLEM on 2027-11-25 in France (Schengen)
+      Passport C1 expires on 2028-02-28. It must last until 2028-02-29, 3 months after leaving Schengen on 2027-11-30.
+      Trips that contribute:
+        2027-11-25 to 2027-11-30  France  itinerary.csv:2
+      No concerts are at risk.
+
+    Cleared:
+      Bo
+
+    3 players: 1 cleared, 2 with a problem, 0 unknown, 0 not checked.
+    """
+  expect files.run() == not_all_cleared(report)
 }
