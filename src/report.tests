@@ -217,7 +217,7 @@ fn missing_rules(world: World) -> List<Text> {
 fn uncounted_places(world: World) -> List<Text> {
   legs = world.people.flat_map(person => person.legs)
   var places = List<Text>()
-  for leg in legs.sorted_by(leg => (world.rows[leg.row].rank, leg.row)) {
+  for leg in legs.sorted_by(leg => (world.rows[leg.row].sort_key, leg.row)) {
     has_law = world.laws.has((0, leg.area())) or world.laws.has((1, leg.area()))
     if leg.is_earlier and not has_law { places.push_unique(place_of(leg)) }
   }
@@ -356,7 +356,7 @@ fn has_step(world: World, passes: fn(Leg, Leg) -> Bool) -> Bool {
 }
 
 fn spends_unnamed_visa(world: World, person: Person) -> Bool {
-  person.legs.any(leg => leg.visa is not none and world.rows[leg.row].text.ends_with(","))
+  person.legs.any(leg => leg.visa is not none and world.rows[leg.row].visa_cell is :blank)
 }
 
 test "the made-up tours often have each awkward kind of row" {
@@ -366,5 +366,5 @@ test "the made-up tours often have each awkward kind of row" {
   expect drawn.count(world => has_step(world, (from, to) => to.depart < from.depart)) >= 50
   expect drawn.count(world => world.people.any(person => spends_unnamed_visa(world, person))) >= 50
   expect drawn.count(world => world.texts()["itinerary.csv"].contains("everyone except")) >= 50
-  expect drawn.count(world => not world.rows.map(row => row.rank).is_sorted()) >= 50
+  expect drawn.count(world => not world.rows.map(row => row.sort_key).is_sorted()) >= 50
 }

@@ -5,7 +5,7 @@ import ./worlds { Person, World, area_name, random_world }
 
 // The same tour, with nothing under "visa" in this row.
 fn with_blank_visa(take world: World, row: Int) -> World {
-  world.rows[row].text = "{world.rows[row].text.cut_last(',').0},"
+  world.rows[row].visa_cell = :blank
   for edit person in world.people {
     for edit leg in person.legs {
       if leg.row == row {

@@ -33,10 +33,13 @@ pub data Leg {
 // The legs are in the order in which they're traveled.
 pub data Person { name: Text, papers: List<Paper>, permits: List<Permit>, legs: List<Leg> = [] }
 
-// A line of earlier.csv or itinerary.csv. Each file's lines are in order of `rank`.
-pub data Row { is_earlier: Bool, text: Text, rank: Int = 0 }
+// What a line of earlier.csv or itinerary.csv has that its legs don't say. Each file's lines are in
+// order of `sort_key`.
+pub data Row { is_earlier: Bool, players_cell: Text, visa_cell: VisaCell, sort_key: Int = 0 }
 
-pub data Gig { name: Text, day: Int, country: Int, players: List<Int>, cell: Text }
+pub type VisaCell = blank | no_visa | named(Int)
+
+pub data Gig { name: Text, day: Int, country: Int, players: List<Int>, players_cell: Text }
 
 // A law's key is the nationality and the area.
 pub data World {
@@ -194,19 +197,10 @@ pub fn Person.passport_by_date(self, arrive: Int) -> Int? {
 
 // The same tour, with nothing under "replaces" and every passport named on its row.
 pub fn World.named_by_hand(self) -> World {
-  var world = copy self, numbers = List.filled(@rows.size, List<Text>())
-  for owner, edit person in world.people {
+  var world = copy self
+  for edit person in world.people {
     for edit paper in person.papers { paper.replaces = none }
-    for edit leg in person.legs {
-      leg.is_named = true
-      numbers[leg.row].push("P{owner}{leg.passport}")
-    }
-  }
-
-  for at, edit row in world.rows {
-    var cells = row.text.split(',').map(text => copy text)
-    cells[5] = numbers[at].join("; ")
-    row.text = cells.join(",")
+    for edit leg in person.legs { leg.is_named = true }
   }
 
   world
@@ -221,7 +215,7 @@ fn World.add_row(edit self, start: Int, is_earlier: Bool, edit rng: Rng) {
   country = max(rng.below(5) - 1, 0)
   is_marked = gap < 0 or rng.below(8) == 0
   leg = Leg { row: @rows.size, country, arrive, depart, is_earlier, is_marked }
-  var going = List<Int>(), numbers = List<Text>()
+  var going = List<Int>()
   for at, edit person in @people {
     if (at != leader and rng.below(4) == 0) or not person.has_room_for(leg) { continue }
     var own = Leg { ..leg, passport: random_passport(person.papers.size, edit rng) }
@@ -229,7 +223,6 @@ fn World.add_row(edit self, start: Int, is_earlier: Bool, edit rng: Rng) {
       own.passport = passport
     } else {
       own.is_named = true
-      numbers.push("P{at}{own.passport}")
     }
 
     person.legs.push(own)
@@ -237,18 +230,18 @@ fn World.add_row(edit self, start: Int, is_earlier: Bool, edit rng: Rng) {
   }
 
   if going.is_empty() { return }
-  var text = "{@players_cell(going, edit rng)},C{leg.country},{date(arrive)},{date(depart)},"
-    + "{if is_marked { "yes" } else { "" }},{numbers.join("; ")},Trip {leg.row}"
+  var row = Row { is_earlier, players_cell: @players_cell(going, edit rng), visa_cell: :blank }
   if is_earlier {
-    text += ",{@record_visas(going, edit rng)}"
+    row.visa_cell = @record_visas(going, edit rng)
   } else {
     @add_gigs(leg, going, edit rng)
   }
 
-  @rows.push(Row { is_earlier, text })
+  @rows.push(row)
 }
 
 // Rows have to keep their order if they have the same dates, or are around the same marked flight.
+// So they're sorted by a hash of their dates, which is the same for all such rows.
 fn World.scramble_rows(edit self) {
   legs = @people.flat_map(person => person.legs)
   landings = Set.of(legs.filter(leg => leg.is_marked).map(leg => leg.arrive))
@@ -256,8 +249,15 @@ fn World.scramble_rows(edit self) {
     var first = leg.arrive
     while landings.has(first - 1) { first -= 1 }
     last = if landings.has(first) { first } else { leg.depart }
-    @rows[leg.row].rank = (first * 37 + last * 59) % 101
+    @rows[leg.row].sort_key = hash_of_dates(first, last)
   }
+}
+
+// Any numbers would do that send nearby dates far apart. These are primes, and each weight is large
+// enough to wrap around within three days.
+fn hash_of_dates(first: Int, last: Int) -> Int {
+  (first_weight, last_weight, key_count) = (37, 59, 101)
+  (first * first_weight + last * last_weight) % key_count
 }
 
 // Whether NOTES.md lets this leg come next.
@@ -284,7 +284,7 @@ fn World.players_cell(self, players: [Int], edit rng: Rng) -> Text {
 // Gives each player's latest leg its visa, and returns the cell that says so: a name that all of
 // them have, a blank if none of them has a choice, even in a replaced passport, or else "none".
 // Nobody changes visas in the middle of a visit.
-fn World.record_visas(edit self, going: [Int], edit rng: Rng) -> Text {
+fn World.record_visas(edit self, going: [Int], edit rng: Rng) -> VisaCell {
   valid = going.map(at => @people[at].visas_for_latest_leg())
   named = rng.choice(valid[0].filter(visa => valid.all(own => own.has(visa))))
   is_blank = valid.all(own => own.size <= 1)
@@ -298,7 +298,7 @@ fn World.record_visas(edit self, going: [Int], edit rng: Rng) -> Text {
     legs[legs.size - 1].visa = if is_blank { valid[i].first() } else { visa }
   }
 
-  if is_blank { "" } else if visa is some(at) { "V{at}" } else { "none" }
+  if is_blank { :blank } else if visa is some(at) { :named(at) } else { :no_visa }
 }
 
 // Whether NOTES.md lets the latest leg have this visa.
@@ -344,8 +344,9 @@ fn Person.visas_for_latest_leg(self) -> List<Int> {
 fn World.add_gigs(edit self, leg: Leg, going: [Int], edit rng: Rng) {
   for today in leg.arrive..=leg.depart {
     players = going.filter(at => at == going[0] or rng.below(5) > 0)
-    cell = @players_cell(players, edit rng)
-    @gigs.push(Gig { name: "Gig {@gigs.size}", day: today, country: leg.country, players, cell })
+    players_cell = @players_cell(players, edit rng)
+    name = "Gig {@gigs.size}"
+    @gigs.push(Gig { name, day: today, country: leg.country, players, players_cell })
   }
 }
 
@@ -354,7 +355,9 @@ pub fn World.source(self, leg: Leg) -> Text {
   own = @rows[leg.row]
   var line = 2
   for at, row in @rows {
-    if row.is_earlier == own.is_earlier and (row.rank, at) < (own.rank, leg.row) { line += 1 }
+    if row.is_earlier == own.is_earlier and (row.sort_key, at) < (own.sort_key, leg.row) {
+      line += 1
+    }
   }
 
   "{if own.is_earlier { "earlier" } else { "itinerary" }}.csv:{line}"
@@ -362,6 +365,25 @@ pub fn World.source(self, leg: Leg) -> Text {
 
 fn cell(number: Int?) -> Text {
   if number is some(value) { "{value}" } else { "" }
+}
+
+fn World.row_text(self, at: Int) -> Text {
+  var legs = List<Leg>(), numbers = List<Text>()
+  for owner, person in @people {
+    own = person.legs.first_where(leg => leg.row == at) else continue
+    legs.push(own)
+    if own.is_named { numbers.push("P{owner}{own.passport}") }
+  }
+
+  (row, leg) = (@rows[at], legs[0])
+  text = "{row.players_cell},C{leg.country},{date(leg.arrive)},{date(leg.depart)},"
+    + "{if leg.is_marked { "yes" } else { "" }},{numbers.join("; ")},Trip {at}"
+  if not row.is_earlier { return text }
+  match row.visa_cell {
+    :blank => "{text},"
+    :no_visa => "{text},none"
+    :named(visa) => "{text},V{visa}"
+  }
 }
 
 // Returns the text of each file, by its name.
@@ -401,12 +423,12 @@ pub fn World.texts(self) -> Map<Text, Text> {
     }
   }
 
-  for row in @rows.sorted_by(row => row.rank) {
-    texts[if row.is_earlier { "earlier.csv" } else { "itinerary.csv" }] += "{row.text}\n"
+  for at in List.filled_by(@rows.size, at => at).sorted_by(at => @rows[at].sort_key) {
+    texts[if @rows[at].is_earlier { "earlier.csv" } else { "itinerary.csv" }] += "{@row_text(at)}\n"
   }
 
   for gig in @gigs {
-    texts["concerts.csv"] += "{gig.name},{date(gig.day)},C{gig.country},{gig.cell}\n"
+    texts["concerts.csv"] += "{gig.name},{date(gig.day)},C{gig.country},{gig.players_cell}\n"
   }
 
   texts
