@@ -2,9 +2,11 @@
 // the first that works. Each is then written into the files, where it has to clear the player.
 import random
 import ./helpers { tour_from }
-import ./model { furthest, visits }
+import ./model { furthest, has_room_for, passport_by_date, visits }
+import ./random_worlds { random_world, short_of_visas }
 import ./report
-import ./worlds { Gig, Leg, Person, World, date, random_world, short_of_visas }
+import ./world_files { source_of, texts_of }
+import ./worlds { Gig, Leg, Person, World, date, gig_line }
 
 // `leave` and `join` are each a leg and a day.
 data Option {
@@ -30,7 +32,7 @@ fn legs_of(person: Person, days: [(Leg, Int)]) -> List<Leg> {
       passport = if leg.is_named {
         leg.passport
       } else {
-        person.passport_by_date(day) else panic("only a chain goes unnamed")
+        passport_by_date(person, day) else panic("only a chain goes unnamed")
       }
 
       legs.push(Leg { ..leg, arrive: day, depart: day, passport })
@@ -66,7 +68,7 @@ fn Option.is_in_middle(self) -> Bool { @leave is not none and @join is not none 
 fn Option.works(self, world: World, person: Person) -> Bool {
   var changed = Person { ..person, legs: person.legs.filter(leg => leg.is_earlier) }
   for leg in @left {
-    if not changed.has_room_for(leg) { return false }
+    if not has_room_for(changed, leg) { return false }
     changed.legs.push(leg)
   }
 
@@ -84,7 +86,7 @@ fn best_option(world: World, player: Int) -> Option? {
 // is then cleared on.
 fn write_back(world: World, player: Int, option: Option) -> List<Text> {
   name = world.people[player].name
-  var texts = world.texts()
+  var texts = texts_of(world)
   texts["itinerary.csv"] = "players,country,arrive,depart,date_line,passports\n"
   for leg in option.left {
     named = if leg.is_named { "P{player}{leg.passport}" } else { "" }
@@ -103,13 +105,11 @@ fn write_back(world: World, player: Int, option: Option) -> List<Text> {
   visas.split_text(", ").map(visa => copy visa)
 }
 
-fn gig_line(gig: Gig) -> Text { "{date(gig.day)}  {gig.name} (C{gig.country})" }
-
 fn break_text(world: World, player: Int, option: Option) -> Text {
   var text = "\n  Best break:"
   for (verb, kept) in [("Leave", option.leave), ("Join in", option.join)] {
     (leg, day) = kept else continue
-    text += "\n    {verb} C{leg.country} on {date(day)} ({world.source(leg)})"
+    text += "\n    {verb} C{leg.country} on {date(day)} ({source_of(world, leg)})"
   }
 
   for visa in write_back(world, player, option) { text += "\n    Use {visa}" }
@@ -120,7 +120,7 @@ fn break_text(world: World, player: Int, option: Option) -> Text {
 // Expects the report without breaks, with just the model's additions. Returns each stopped player's
 // best break.
 fn compare_with_model(world: World) -> List<Option?> {
-  plan = tour_from(world.texts())
+  plan = tour_from(texts_of(world))
   plain = report.write(plan)
   var blocks = plain.text.split_text("\n\n").map(block => copy block)
   var found = List<Option?>(), absent = Map<Gig, List<Text>>()

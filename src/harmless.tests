@@ -1,7 +1,8 @@
 // Adds rows that say nothing new to the files of a made-up tour. The answer mustn't change.
 import ./helpers { refusal_from, tour_from }
+import ./random_worlds { random_world }
 import ./report
-import ./worlds { random_world }
+import ./world_files { texts_of }
 
 // Returns the refusal or the report, once the file has these lines.
 fn answer_with(take texts: Map<Text, Text>, file: Str, lines: [Text]) -> Text {
@@ -12,7 +13,7 @@ fn answer_with(take texts: Map<Text, Text>, file: Str, lines: [Text]) -> Text {
 fn lines_of(text: Str) -> List<Text> { text.lines().map(line => copy line) }
 
 test "repeating a row of countries.csv changes no answer, whatever its area" (seed: u64, pick: u8) {
-  texts = random_world(seed).texts()
+  texts = texts_of(random_world(seed))
   var lines = lines_of(texts["countries.csv"])
   country = Int(pick) % 4
   lines[country + 1] = "C{country},{each("A0", "A1", "Ax", "C0", "C3", "")}"
@@ -61,7 +62,7 @@ test "empty rows above any header change nothing but line numbers" (
   rows: EmptyRows,
   separator: Separator,
 ) {
-  texts = random_world(seed).texts()
+  texts = texts_of(random_world(seed))
   above = rows.map(row => row.map(cell => cell.text).join(separator.text))
   for file, text in texts {
     whole = text.lines().map(line => line.split(',').map(cell => "\"{cell}\"").join(separator.text))

@@ -1,8 +1,9 @@
 // Plants one mistake at a time in the files of a made-up tour. Each has to be refused, with its
 // line.
 import ./helpers { tour_from }
+import ./random_worlds { random_world }
 import ./report
-import ./worlds { random_world }
+import ./world_files { texts_of }
 
 // Values that a cell can't have. A blank is one if the column is required.
 fn bad_values(file: Str, column: Str) -> List<Text> {
@@ -57,7 +58,7 @@ fn expect_refused(texts: Map<Text, Text>, file: Str, at: Int, new_lines: [Text])
 }
 
 test "a bad cell is refused" (seed: u64, pick: u8) {
-  texts = random_world(seed, with_renewals: each(false, true)).texts()
+  texts = texts_of(random_world(seed, with_renewals: each(false, true)))
   for file, text in texts {
     lines = text.lines()
     if lines.size == 1 { continue }
@@ -77,7 +78,7 @@ test "a misspelled column, or a row with a cell too many or too few, is refused"
   seed: u64,
   pick: u8,
 ) {
-  texts = random_world(seed).texts()
+  texts = texts_of(random_world(seed))
   for file, text in texts {
     lines = text.lines()
     for column in cells_of(lines[0]) {
@@ -93,7 +94,7 @@ test "a misspelled column, or a row with a cell too many or too few, is refused"
 }
 
 test "a line break is refused in any cell, even the header's" (seed: u64, pick: u8) {
-  texts = random_world(seed).texts()
+  texts = texts_of(random_world(seed))
   for file, text in texts {
     lines = text.lines()
     at = Int(pick) % lines.size
@@ -109,7 +110,7 @@ test "a line break is refused in any cell, even the header's" (seed: u64, pick: 
 
 // Ditto marks, typed in a text editor, would make one quoted cell of the rows between them.
 test "two stray quotes can't swallow a row" (seed: u64, pick: u8) {
-  texts = random_world(seed).texts()
+  texts = texts_of(random_world(seed))
   for file, text in texts {
     lines = text.lines()
     if lines.size < 4 { continue }
@@ -129,7 +130,7 @@ type Commas = Int where 0 <= it <= 9
 
 // Whatever is typed beside them, two quotes can't make a row part of another row's cell.
 test "no row is lost between two quotes" (seed: u64, pick: u8, opening: Commas, closing: Commas) {
-  texts = random_world(seed).texts()
+  texts = texts_of(random_world(seed))
   for file, text in texts {
     lines = text.lines()
     if lines.size < 4 { continue }
@@ -161,7 +162,7 @@ fn cleared_in(texts: Map<Text, Text>) -> List<Text> {
 test "a misspelled name clears nobody who wasn't cleared" {
   set_time_limit(120s)
   for seed in 0..300 {
-    texts = random_world(u64(seed)).texts()
+    texts = texts_of(random_world(u64(seed)))
     cleared = cleared_in(texts)
     for file in ["countries.csv", "rules.csv", "visas.csv", "earlier.csv", "itinerary.csv"] {
       for misspelled in misspellings(texts[file]) {
@@ -179,7 +180,7 @@ test "a blank or twice misspelled area clears nobody without a word" {
   set_time_limit(120s)
   var let_through = 0
   for seed in 0..1000 {
-    texts = random_world(u64(seed)).texts()
+    texts = texts_of(random_world(u64(seed)))
     cleared = cleared_in(texts)
     for country in ["C0", "C1"] {
       for rows in ["{country},", "{country},Ax\nC8,Ax"] {

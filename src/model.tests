@@ -1,7 +1,70 @@
 // A slow model of the rules, which shares no code with the checker. It walks a journey a day at a
 // time, and tries every choice of visa.
 import time
-import ./worlds { Law, Leg, Paper, Person, World, date }
+import ./worlds { Law, Leg, Paper, Permit, Person, World, date }
+
+// What the files may say, and how they're read.
+
+pub fn opens(permit: Permit, leg: Leg) -> Bool {
+  permit.passport == leg.passport
+    and permit.area == leg.area()
+    and permit.from <= leg.arrive <= permit.until
+}
+
+// Follows the renewals from the oldest passport. Returns none if they aren't all one chain.
+pub fn passport_by_date(person: Person, arrive: Int) -> Int? {
+  var chain: List<Int> = [try person.papers.find_where(paper => paper.replaces is none)]
+  while person.papers.find_where(paper => paper.replaces == chain.last()) is some(next) {
+    chain.push(next)
+  }
+
+  if chain.size < person.papers.size { return none }
+  chain.last_where(at => person.papers[at].issued <= arrive) else chain[0]
+}
+
+// Whether the rules let this leg come next.
+pub fn has_room_for(person: Person, leg: Leg) -> Bool {
+  last = person.legs.last() else return true
+  if last.area() == leg.area() and leg.arrive == last.depart + 1 { return false }
+  (leg.is_marked or leg.arrive >= last.depart) and person.legs.all(other => {
+    leg.arrive >= other.depart or (leg.arrive == other.depart - 1 and other.area() != leg.area())
+  })
+}
+
+// Whether the rules let the latest leg have this visa.
+pub fn may_go_on(person: Person, visa: Int?) -> Bool {
+  entry = entry_of(person, person.legs.size - 1)
+  visa is none or entry == person.legs.size - 1 or person.legs[entry].visa == visa
+}
+
+// Returns the leg that began this one's visit.
+pub fn entry_of(person: Person, at: Int) -> Int {
+  var entry = at
+  while entry > 0
+      and person.legs[entry - 1].area() == person.legs[entry].area()
+      and person.legs[entry - 1].depart == person.legs[entry].arrive {
+    entry -= 1
+  }
+
+  entry
+}
+
+// Returns the visa in a replaced passport that an earlier leg is refused for, if its row
+// leaves "visa" blank.
+pub fn replaced_visa(person: Person, at: Int) -> Int? {
+  leg = person.legs[at]
+  if leg.is_named or entry_of(person, at) != at { return none }
+  var older = List<Int>()
+  while person.papers[older.last() else leg.passport].replaces is some(passport) {
+    older.push(passport)
+  }
+
+  try person.permits.find_where(permit => {
+    permit.entries is not none and older.any(passport => opens(permit, Leg { ..leg, passport }))
+  })
+}
+
+// How far a journey gets.
 
 // These are in the order in which a day is checked.
 pub type Check =
@@ -45,7 +108,7 @@ pub fn furthest(world: World, person: Person, ahead: [(Int, Int)], used: [Int]) 
   entry = person.legs[visit.0]
   var choices: List<Int?> = [entry.visa], halts = List<Halt>()
   for at, permit in person.permits {
-    if not entry.is_earlier and permit.opens(entry) { choices.push(at) }
+    if not entry.is_earlier and opens(permit, entry) { choices.push(at) }
   }
 
   for choice in choices {
@@ -71,7 +134,7 @@ pub fn halt_in_visit(
     if person.legs[leg].is_earlier { continue }
     for day in person.legs[leg].arrive..=person.legs[leg].depart {
       has_visa = visa is some(at)
-        and person.permits[at].opens(person.legs[entry])
+        and opens(person.permits[at], person.legs[entry])
         and day <= person.permits[at].until
         and used.count(other => other == at) <= (person.permits[at].entries else used.size)
       if failed_check(world, person, visit, day, has_visa) is some(check) {

@@ -1,7 +1,11 @@
 // Compares the report on made-up tours with a slow model.
 import ./helpers { tour_from }
-import ./model { Check, Halt, broken_limit, days_in, furthest, halt_in_visit, law_for, visits }
-import ./worlds { Gig, Leg, Person, World, area_name, date, random_world, short_of_visas }
+import ./model {
+  Check, Halt, broken_limit, days_in, furthest, halt_in_visit, law_for, opens, visits,
+}
+import ./random_worlds { random_world, short_of_visas }
+import ./world_files { source_of, texts_of }
+import ./worlds { Gig, Leg, Person, World, area_name, date, gig_line }
 
 table wording(check: Check) -> Str {
   :no_rule           => "No rule"
@@ -29,8 +33,6 @@ fn gigs_at_risk(world: World, player: Int, halt: Halt) -> List<Gig> {
     .sorted_by(gig => gig.day)
     .filter(gig => gig.players.has(player) and is_at_risk(gig, world.people[player], halt))
 }
-
-fn gig_line(gig: Gig) -> Text { "{date(gig.day)}  {gig.name} (C{gig.country})" }
 
 fn place_of(leg: Leg) -> Text {
   if leg.country == 3 { "C3" } else { "C{leg.country} ({area_name(leg.area())})" }
@@ -61,7 +63,7 @@ fn check_problem(world: World, player: Int, halt: Halt, lines: [Text]) {
 }
 
 fn trip_line(world: World, leg: Leg, share: Str = "") -> Text {
-  "{date(leg.arrive)} to {date(leg.depart)} C{leg.country} {share}{world.source(leg)} Trip {leg.row}"
+  "{date(leg.arrive)} to {date(leg.depart)} C{leg.country} {share}{source_of(world, leg)} Trip {leg.row}"
 }
 
 // Each date from `first` to `last` counts for the first leg that has it.
@@ -145,7 +147,7 @@ fn check_entries(world: World, person: Person, halt: Halt, visa: Int, listed: [T
   entries = visits(person).filter(visit => visit.0 <= halt.entry).map(visit => person.legs[visit.0])
   taken = entries.filter(leg => listed.has(trip_line(world, leg, "takes an entry ")))
   expect listed == taken.map(leg => trip_line(world, leg, "takes an entry "))
-  expect taken.all(leg => permit.opens(leg)) and taken.last() == person.legs[halt.entry]
+  expect taken.all(leg => opens(permit, leg)) and taken.last() == person.legs[halt.entry]
 
   recorded = entries.filter(leg => leg.visa == visa)
   expect taken.filter(leg => leg.is_earlier) == recorded
@@ -162,7 +164,7 @@ fn check_other_entries(world: World, person: Person, halt: Halt, listed: [Text])
     for at, permit in person.permits {
       line = trip_line(world, leg, "takes an entry of V{at} ")
       if not listed.has(line) { continue }
-      expect permit.opens(leg) and (not leg.is_earlier or leg.visa == at)
+      expect opens(permit, leg) and (not leg.is_earlier or leg.visa == at)
       lines.push(line)
       taken.increment(at)
     }
@@ -235,7 +237,7 @@ fn take_section(edit blocks: Deque<List<Text>>, title: Str, size: Int) -> List<T
 
 // Returns the check that stopped each player who has an itinerary, or none if they were cleared.
 fn compare_with_model(world: World) -> List<Check?> {
-  written = write(tour_from(world.texts()))
+  written = write(tour_from(texts_of(world)))
   var blocks = Deque<List<Text>>(), verdicts = List<Check?>()
   for block in written.text.split_text("\n\n") {
     blocks.push_back(block.lines().map(line => copy line.trim()))
@@ -299,7 +301,7 @@ test "the report agrees with the model when trips compete for visas" {
   for seed in 0..3000 {
     world = short_of_visas(u64(seed))
     _ = compare_with_model(world)
-    competing += Int(write(tour_from(world.texts())).text.contains(" takes an entry of "))
+    competing += Int(write(tour_from(texts_of(world))).text.contains(" takes an entry of "))
   }
 
   expect competing >= 100
@@ -317,13 +319,23 @@ test "the report agrees with the model when many rules are missing" {
   expect several >= 30
 }
 
+// The same tour, with nothing under "replaces" and every passport named on its row.
+fn named_by_hand(take world: World) -> World {
+  for edit person in world.people {
+    for edit paper in person.papers { paper.replaces = none }
+    for edit leg in person.legs { leg.is_named = true }
+  }
+
+  world
+}
+
 test "with renewals, the report agrees with the model, and with naming each passport by hand" {
   set_time_limit(120s)
   var checks = List<Check?>(), renewed_in_visit = 0
   for seed in 0..2000 {
     world = random_world(u64(seed), with_renewals: true)
     checks += compare_with_model(world)
-    expect write(tour_from(world.texts())) == write(tour_from(world.named_by_hand().texts()))
+    expect write(tour_from(texts_of(world))) == write(tour_from(texts_of(named_by_hand(world))))
     renewed_in_visit += Int(has_step(world, is_renewed_in_visit))
   }
 
@@ -338,7 +350,7 @@ fn is_renewed_in_visit(from: Leg, to: Leg) -> Bool {
 }
 
 test "a blank column of renewals is the same as none" (seed: u64) {
-  var texts = random_world(seed).texts()
+  var texts = texts_of(random_world(seed))
   with_column = write(tour_from(texts), with_breaks: true)
   texts["passports.csv"] = texts["passports.csv"].replace(",replaces", "").replace(",\n", "\n")
   expect write(tour_from(texts), with_breaks: true) == with_column
@@ -365,6 +377,6 @@ test "the made-up tours often have each awkward kind of row" {
   expect drawn.count(world => has_step(world, (from, to) => to.arrive < from.arrive)) >= 50
   expect drawn.count(world => has_step(world, (from, to) => to.depart < from.depart)) >= 50
   expect drawn.count(world => world.people.any(person => spends_unnamed_visa(world, person))) >= 50
-  expect drawn.count(world => world.texts()["itinerary.csv"].contains("everyone except")) >= 50
+  expect drawn.count(world => texts_of(world)["itinerary.csv"].contains("everyone except")) >= 50
   expect drawn.count(world => not world.rows.map(row => row.sort_key).is_sorted()) >= 50
 }

@@ -1,7 +1,10 @@
 // Leaves "visa" blank in one earlier row of a made-up tour at a time, and compares what's refused
 // with a model of the rules.
 import ./helpers { refusal_from }
-import ./worlds { Person, World, area_name, random_world }
+import ./model { entry_of, opens, replaced_visa }
+import ./random_worlds { random_world }
+import ./world_files { source_of, texts_of }
+import ./worlds { Person, World, area_name }
 
 // The same tour, with nothing under "visa" in this row.
 fn with_blank_visa(take world: World, row: Int) -> World {
@@ -9,7 +12,7 @@ fn with_blank_visa(take world: World, row: Int) -> World {
   for edit person in world.people {
     for edit leg in person.legs {
       if leg.row == row {
-        leg.visa = person.permits.find_where(permit => permit.opens(leg))
+        leg.visa = person.permits.find_where(permit => opens(permit, leg))
       }
     }
   }
@@ -31,8 +34,8 @@ fn each_blank_visa(check: fn(World, Int)) {
 fn refusals_for(world: World, person: Person, blank_row: Int) -> List<Text> {
   var found = List<Text>()
   for at, leg in person.legs {
-    (name, source, area) = (person.name, world.source(leg), area_name(leg.area()))
-    if leg.row == blank_row and person.replaced_visa(at) is some(visa) {
+    (name, source, area) = (person.name, source_of(world, leg), area_name(leg.area()))
+    if leg.row == blank_row and replaced_visa(person, at) is some(visa) {
       owner = world.people.find(person) else panic("they're on the tour")
       found.push(
         "{source}: {name} may have used visa V{visa} in replaced passport "
@@ -47,17 +50,17 @@ fn refusals_for(world: World, person: Person, blank_row: Int) -> List<Text> {
       ""
     }
 
-    if leg.row == blank_row and person.permits.count(permit => permit.opens(leg)) > 1 {
+    if leg.row == blank_row and person.permits.count(permit => opens(permit, leg)) > 1 {
       found.push(
         "{source}: {name} had several visas for {area}, so name one under \"visa\"{ending}"
       )
     }
 
-    entry = person.legs[person.entry_of(at)]
+    entry = person.legs[entry_of(person, at)]
     if leg.visa is not none and leg.visa != entry.visa {
       found.push(
         "{source}: this uses a visa that {name}'s visit didn't begin on in C{entry.country} "
-          + "({world.source(entry)}); add a stay for where they left {area}, or if they didn't, "
+          + "({source_of(world, entry)}); add a stay for where they left {area}, or if they didn't, "
           + "write \"none\" under \"visa\"{ending}"
       )
     }
@@ -71,7 +74,7 @@ test "a blank visa is refused exactly when the model finds it unclear" {
   var seen = List<Text>()
   each_blank_visa((world, row) => {
     expected = world.people.flat_map(person => refusals_for(world, person, row))
-    if refusal_from(world.texts()) is some(refusal) {
+    if refusal_from(texts_of(world)) is some(refusal) {
       expect expected.has(refusal)
       seen.push(refusal)
     } else {
@@ -89,10 +92,10 @@ test "advice about what to write under visa reaches just the player that it's ab
   set_time_limit(120s)
   var shared = 0
   each_blank_visa((world, _) => {
-    refusal = refusal_from(world.texts()) else return
+    refusal = refusal_from(texts_of(world)) else return
     if not refusal.contains(`under "visa"`) { return }
     in_row = world.people
-      .filter(person => person.legs.any(leg => refusal.starts_with("{world.source(leg)}: ")))
+      .filter(person => person.legs.any(leg => refusal.starts_with("{source_of(world, leg)}: ")))
       .map(person => person.name)
     moved = in_row.filter(name => refusal.contains("first give {name} a row of their own"))
     reached = if moved.is_empty() { in_row } else { moved }
