@@ -2,10 +2,7 @@ const countries = "country,area\nFrance,Schengen\nSpain,SCHENGEN\nThailand,\n"
 const header = "nationality,destination,visa,limits\n"
 
 fn mistake_in(country_rows: Str, rule_rows: Str) -> Text {
-  _ = Atlas.read(countries + country_rows, header + rule_rows) catch e {
-    return "{e.source.file}:{e.source.line}: {e.message}"
-  }
-
+  _ = Atlas.read(countries + country_rows, header + rule_rows) catch e { return "{e}" }
   "no mistake"
 }
 

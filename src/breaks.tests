@@ -1,6 +1,6 @@
 import ./entry_rules { Rule, Scope }
 import ./helpers { earlier_in, marked_in, passport_of, stay_in }
-import ./stays { Source }
+import ./source { Source }
 
 const open = Rule { needs_visa: false }
 const five_days = Rule { needs_visa: false, days_per_visit: 5 }

@@ -4,7 +4,6 @@ import unicode
 import ./days { Span, date_of }
 import ./helpers { tour_from }
 import ./report
-import ./stays { Source }
 import ./tour { Tour }
 
 const example = embed "../example/"
@@ -119,8 +118,6 @@ fn facts_in_files(texts: Map<Text, Text>) -> Set<Text> {
 
 fn ends_of(span: Span) -> Text { "{date_of(span.first)} {date_of(span.last)}" }
 
-fn line_of(source: Source) -> Text { "{source.file}:{source.line}" }
-
 fn number_or(number: Int?, blank: Str) -> Text {
   if number is some(value) { "{value}" } else { blank }
 }
@@ -145,13 +142,13 @@ fn facts_in_tour(plan: Tour) -> Set<Text> {
     }
 
     for stay in player.journey.stays {
-      row = "{line_of(stay.source)} {stay.country} {ends_of(stay.days)} {stay.trip else ""}"
+      row = "{stay.source} {stay.country} {ends_of(stay.days)} {stay.trip else ""}"
       used = "{stay.passport.number} {stay.passport.nationality} {ends_of(stay.passport.valid)}"
       facts.push("{name} stays {stay.area} {row} on {used}")
     }
 
     for gig in player.concerts {
-      facts.push("{name} plays {line_of(gig.source)} {gig.name} {date_of(gig.day)} {gig.country}")
+      facts.push("{name} plays {gig.source} {gig.name} {date_of(gig.day)} {gig.country}")
     }
   }
 

@@ -2,7 +2,8 @@ import time
 import ./days { Day, Span }
 import ./load
 import ./passports { Passport }
-import ./stays { Source, Stay }
+import ./source { Source }
+import ./stays { Stay }
 import ./tour { Tour }
 
 pub fn day(date: Str) -> Day {
@@ -52,6 +53,6 @@ pub fn tour_from(texts: Map<Text, Text>) -> Tour {
 
 // Returns the mistake that the files are refused for, after its file and line.
 pub fn refusal_from(texts: Map<Text, Text>) -> Text? {
-  _ = tour_from(texts) catch e { return "{e.source.file}:{e.source.line}: {e.message}" }
+  _ = tour_from(texts) catch e { return "{e}" }
   none
 }

@@ -291,7 +291,7 @@ fn check_no_entry_in_doubt(name: Str, route: Journey) {
 
 fn conflict_mistake(name: Str, conflict: Conflict) -> Mistake {
   Conflict { before, after, reason } = conflict
-  other = "{before.country} ({before.source.file}:{before.source.line})"
+  other = "{before.country} ({before.source})"
   overlap = "{name} is still in {other} until {date_of(before.days.last)}"
   message = match reason {
     :overlap => overlap

@@ -44,9 +44,7 @@ fn complain(exit_code: u8, message: Str) -> u8 {
   exit_code
 }
 
-fn refuse(mistake: Mistake) -> u8 {
-  complain(2, "{mistake.source.file}:{mistake.source.line}: {mistake.message}")
-}
+fn refuse(mistake: Mistake) -> u8 { complain(2, "{mistake}") }
 
 fn main() -> u8 {
   // Once the files are opened, the exit code is 0 only after a report that clears everyone.

@@ -5,7 +5,6 @@ import ./breaks { Advice, PlannedDay }
 import ./days { date_of }
 import ./explain
 import ./journey { Journey }
-import ./stays { Stay }
 import ./tour { Concert, Player, Stop, Tour, Verdict }
 import ./trips { Contribution, contributions }
 import ./visas { Spending }
@@ -109,10 +108,8 @@ fn advice_lines(route: Journey, advice: Advice) -> List<Text> {
 
 fn day_name(route: Journey, planned: PlannedDay) -> Text {
   stay = route.stays[planned.stay]
-  "{stay.country} on {date_of(planned.day)} ({row_name(stay)})"
+  "{stay.country} on {date_of(planned.day)} ({stay.source})"
 }
-
-fn row_name(stay: Stay) -> Text { "{stay.source.file}:{stay.source.line}" }
 
 fn place_name(country: Str, area: Str) -> Text {
   if country == area { country } else { "{country} ({area})" }
@@ -129,7 +126,7 @@ fn trip_cells(found: Contribution, has_shares: Bool) -> List<Text> {
     :part_of_visit => if has_shares { cells.push("") }
   }
 
-  cells.push(row_name(stay))
+  cells.push("{stay.source}")
   if stay.trip is some(name) { cells.push(name) }
   cells
 }

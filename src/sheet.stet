@@ -3,7 +3,7 @@ import csv
 import time
 import unicode
 import ./days { Day, Span }
-import ./stays { Source }
+import ./source { Source }
 
 const no_line_breaks = "a cell can't have a line break in it"
 
@@ -11,6 +11,10 @@ const no_line_breaks = "a cell can't have a line break in it"
 const separators: List<csv.Separator> = [',', ';', '\t', '|']
 
 pub data Mistake { source: Source, message: Text }
+
+pub Mistake is Shown {
+  fn text(self) -> Text { "{@source}: {@message}" }
+}
 
 // A file's name and columns. Any file may also have a column called "note", which is ignored.
 pub data Layout { file: Text, required: List<Text>, optional: List<Text> = [] }

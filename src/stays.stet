@@ -2,12 +2,10 @@
 // entering an area to leaving it, so it may have stays in several of the area's countries.
 import ./days { Day, Span }
 import ./passports { Passport, newest_on }
+import ./source { Source }
 
 // An earlier stay is counted but not checked. `visa` is a position in the player's visas.
 pub type Kind = planned | earlier(visa: Size?)
-
-// Where a stay was written down.
-pub data Source { file: Text, line: Int }
 
 pub data Stay {
   kind: Kind,

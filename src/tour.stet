@@ -3,7 +3,8 @@ import ./atlas { Place }
 import ./days { Day }
 import ./entry_rules { Rules, Scope, scope_of }
 import ./journey { Journey, Problem }
-import ./stays { Source, Stay, entry_of, visit_start }
+import ./source { Source }
+import ./stays { Stay, entry_of, visit_start }
 import ./visas { Spending }
 
 pub data Concert { name: Text, day: Day, country: Text, source: Source }
