@@ -1,12 +1,13 @@
 // Puts the manager's files together as a Tour.
 import ./atlas { Atlas, Place }
+import ./bookings { book_concerts, concerts_file, has_concerts }
 import ./days { date_of }
 import ./journey { Journey }
 import ./passports { Choices, is_in_use }
 import ./roster { Member, Roster }
 import ./sheet { Layout, Mistake, Row, key_of }
 import ./stays { Conflict, Stay, entry_of, is_entry }
-import ./tour { Concert, Player, Tour }
+import ./tour { Player, Tour }
 import ./visas { Visa }
 
 pub const itinerary_file = Layout {
@@ -19,11 +20,6 @@ pub const earlier_file = Layout {
   file: "earlier.csv",
   required: ["players", "country", "arrive", "depart"],
   optional: ["passports", "trip", "visa", "date_line"],
-}
-
-pub const concerts_file = Layout {
-  file: "concerts.csv",
-  required: ["concert", "date", "country", "players"],
 }
 
 // The text of each file.
@@ -169,37 +165,6 @@ fn players_on(take routes: List<List<Stay>>, members: [Member]) -> List<Player> 
   players
 }
 
-// Returns the concerts in order of date.
-fn book_concerts(
-  edit players: List<Player>,
-  rows: [Row],
-  edit places: Atlas,
-  people: Roster,
-) -> List<Concert> {
-  claim if succeeds {
-    has_concerts(players, rows, people) and only_books(old players, players)
-  }
-
-  var concerts = List<Concert>()
-  for done, row in rows {
-    invariant has_concerts(players, rows[..done], people) and only_books(old players, players)
-
-    country = places.find_or_add(row.text("country")).country
-    concert = Concert {
-      name: row.text("concert"),
-      day: row.day("date"),
-      country,
-      source: row.source,
-    }
-
-    book(edit players, people.players_in(row), concert)
-    concerts.push(concert)
-  }
-
-  concerts.sort_by(concert => concert.day)
-  concerts
-}
-
 // If the country or its area were misspelled, or it were left out of its area, its days would go
 // uncounted.
 fn earlier_place(row: Row, places: Atlas) -> Place {
@@ -317,21 +282,6 @@ fn under_visa(name: Str, stay: Stay) -> Text {
     + "since \"visa\" applies to everyone in this row"
 }
 
-fn book(edit players: List<Player>, booked: [Size], concert: Concert) {
-  claim if succeeds {
-    only_books(old players, players)
-      and every at in booked { at < players.size and players[at].concerts.has(concert) }
-  }
-
-  for at in booked {
-    if not players[at].book(concert) {
-      name = players[at].name
-      message = "{name}'s itinerary has no stay in {concert.country} on {date_of(concert.day)}"
-      fail Mistake { source: concert.source, message }
-    }
-  }
-}
-
 // The rest is the terms that the claims above are stated in.
 
 // Whether the stay has the row's line, dates and mark, and the passport for its arrival.
@@ -426,21 +376,6 @@ spec fn has_no_entry_in_doubt(route: [Stay]) -> Bool {
 
 spec fn routes_of(players: [Player]) -> [List<Stay>] { players.map(player => player.journey.stays) }
 
-// Whether each row is a concert of each of its players.
-spec fn has_concerts(players: [Player], rows: [Row], people: Roster) -> Bool {
-  every row in rows {
-    people.players_in(row) returns booked and has_concert(players, row, booked)
-  }
-}
-
-spec fn has_concert(players: [Player], row: Row, booked: [Size]) -> Bool {
-  row.day("date") returns day and every at in booked {
-    at < players.size and any concert in players[at].concerts {
-      concert.source == row.source and concert.day == day
-    }
-  }
-}
-
 spec fn is_roster(players: [Player], members: [Member]) -> Bool {
   players.size == members.size and every at, player in players {
     player.name == members[at].name and player.journey.visas == members[at].visas
@@ -451,14 +386,5 @@ spec fn is_roster(players: [Player], members: [Member]) -> Bool {
 spec fn keeps_stays(before: [List<Stay>], after: [List<Stay>]) -> Bool {
   before.size == after.size and every at, route in before {
     every stay in route { after[at].has(stay) }
-  }
-}
-
-// Whether the players are the same, but for concerts that were added.
-spec fn only_books(before: [Player], after: [Player]) -> Bool {
-  before.size == after.size and every at, player in before {
-    after[at].name == player.name
-      and after[at].journey == player.journey
-      and every concert in player.concerts { after[at].concerts.has(concert) }
   }
 }

@@ -5,6 +5,7 @@ import cli
 import io
 import printf
 import ./atlas
+import ./bookings
 import ./load
 import ./report
 import ./roster
@@ -31,7 +32,7 @@ fn read_files(folder: Path) -> load.Files {
     visas: read_sheet(folder, roster.visas_file),
     earlier: read_sheet(folder, load.earlier_file),
     itinerary: read_sheet(folder, load.itinerary_file),
-    concerts: read_sheet(folder, load.concerts_file),
+    concerts: read_sheet(folder, bookings.concerts_file),
   }
 }
 
