@@ -4,9 +4,10 @@ import ./bookings { book_concerts, concerts_file, has_concerts }
 import ./days { date_of }
 import ./journey { Journey }
 import ./passports { Choices, is_in_use }
+import ./refusals
 import ./roster { Member, Roster }
 import ./sheet { Layout, Mistake, Row, key_of }
-import ./stays { Conflict, Stay, entry_of, is_entry }
+import ./stays { Stay, entry_of, is_entry }
 import ./tour { Player, Tour }
 import ./visas { Visa }
 
@@ -157,7 +158,10 @@ fn players_on(take routes: List<List<Stay>>, members: [Member]) -> List<Player> 
   var players = List<Player>()
   for at, stays in take routes {
     member = members[at]
-    route = Journey(stays, member.visas) catch e { fail conflict_mistake(member.name, e) }
+    route = Journey(stays, member.visas) catch e {
+      fail refusals.conflict_mistake(member.name, e, e.after.is_shared)
+    }
+
     check_no_entry_in_doubt(member.name, route)
     players.push(Player(member.name, route))
   }
@@ -220,9 +224,7 @@ fn visa_used(row: Row, member: Member, stay: Stay) -> Size? {
   }
 
   if valid.size > 1 {
-    fail row.mistake(
-      "{member.name} had several visas for {stay.area}, so name one {under_visa(member.name, stay)}"
-    )
+    fail row.mistake(refusals.several_visas(member.name, stay.area, stay.is_shared))
   }
 
   try valid.first()
@@ -246,40 +248,10 @@ fn replaced_visa(held: [Visa], choices: Choices, stay: Stay) -> Size? {
 fn check_no_entry_in_doubt(name: Str, route: Journey) {
   for at, stay in route.stays {
     if stay.visa_in_doubt is some(held) and entry_of(route.stays, at) == at {
-      visa = route.visas[held]
-      message = "{name} may have used visa {visa.name} in replaced passport {visa.passport}; "
-        + "name the passport that was used under \"passports\""
+      message = refusals.visa_in_doubt(name, route.visas[held])
       fail Mistake { source: stay.source, message }
     }
   }
-}
-
-fn conflict_mistake(name: Str, conflict: Conflict) -> Mistake {
-  Conflict { before, after, reason } = conflict
-  other = "{before.country} ({before.source})"
-  overlap = "{name} is still in {other} until {date_of(before.days.last)}"
-  message = match reason {
-    :overlap => overlap
-    :unmarked_overlap => "{overlap}; for a flight east across the date line, write \"yes\" under "
-      + "\"date_line\", or for a side trip, split the stay in {before.country} around it"
-    :unclear_night => "{name} leaves {other} the day before this; make the dates meet if "
-      + "the night is spent in {after.area}, or add a stay for where it's spent"
-    :earlier_too_late =>
-      "{name}'s journey has already reached {other}, so this stay belongs in itinerary.csv"
-    :change_of_visa =>
-      "this uses a visa that {name}'s visit didn't begin on in {other}; add a stay "
-        + "for where they left {after.area}, or if they didn't, write \"none\" "
-        + under_visa(name, after)
-  }
-
-  Mistake { source: after.source, message }
-}
-
-// Ends any advice about what to write in that column for one player.
-fn under_visa(name: Str, stay: Stay) -> Text {
-  if not stay.is_shared { return "under \"visa\"" }
-  "under \"visa\"; first give {name} a row of their own, "
-    + "since \"visa\" applies to everyone in this row"
 }
 
 // The rest is the terms that the claims above are stated in.
