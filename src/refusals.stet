@@ -1,6 +1,6 @@
 // Words the refusals of a player's stays, and the advice that goes with each. `name` is the
 // player's, and `is_shared` says whether the refused row has other players too.
-import ./days { date_of }
+import ./days { Day, date_of }
 import ./sheet { Mistake }
 import ./stays { Conflict }
 import ./visas { Visa }
@@ -24,6 +24,10 @@ pub fn conflict_mistake(name: Str, conflict: Conflict, is_shared: Bool) -> Mista
   }
 
   Mistake { source: after.source, message }
+}
+
+pub fn no_such_visa(passport: Str, visa: Str, area: Str, arrival: Day) -> Text {
+  "passport {passport} has no visa {visa} for {area} on {date_of(arrival)}"
 }
 
 pub fn several_visas(name: Str, area: Str, is_shared: Bool) -> Text {

@@ -15,10 +15,8 @@ pub data Stay {
   is_across_date_line: Bool = false,  // It's marked as reached by flying east across the line.
   passport: Passport,
   renewals: List<Passport> = [],  // Those issued during the stay, unless its row names a passport.
-  visa_in_doubt: Size? = none,  // One in a replaced passport, which an earlier stay may have used.
   trip: Text?,
   source: Source,
-  is_shared: Bool = false,  // Its row has other players too.
 }
 
 // The passport that the stay would be on if its row were changed to arrive on this one of its days.
