@@ -6,6 +6,7 @@ import io
 import printf
 import ./atlas
 import ./bookings
+import ./drafts
 import ./load
 import ./report
 import ./roster
@@ -30,8 +31,8 @@ fn read_files(folder: Path) -> load.Files {
     rules: read_sheet(folder, atlas.rules_file),
     passports: read_sheet(folder, roster.passports_file),
     visas: read_sheet(folder, roster.visas_file),
-    earlier: read_sheet(folder, load.earlier_file),
-    itinerary: read_sheet(folder, load.itinerary_file),
+    earlier: read_sheet(folder, drafts.earlier_file),
+    itinerary: read_sheet(folder, drafts.itinerary_file),
     concerts: read_sheet(folder, bookings.concerts_file),
   }
 }
