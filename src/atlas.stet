@@ -15,14 +15,20 @@ pub const rules_file = Layout {
   ],
 }
 
-// An area is a place too, whose country and area are both its name.
+// Where a stay or a concert is. A country that's in no shared area is an area by itself.
 pub data Place { country: Text, area: Text }
 
+// What a name stands for. It can't be both, so areas don't nest.
+type Meaning =
+  | area(Text)     // A shared area, or a country that's in none.
+  | member(Place)  // A country in a shared area.
+
+// What countries.csv and rules.csv say of one area.
+data Listing { countries: Set<Text> = Set(), has_rule: Bool = false }
+
 pub type Atlas {
-  places: Map<Text, Place> = Map(),
-  listed: Set<Text> = Set(),  // The keys of the places that countries.csv or rules.csv names.
-  countries: Set<Text> = Set(),  // The keys of the countries that have a row in countries.csv.
-  mentions: Map<Text, Int> = Map(),  // How many countries and rules name each area.
+  meanings: Map<Text, Meaning> = Map(),  // By the key of each name that any file has used.
+  listings: Map<Text, Listing> = Map(),  // By the name of each area that has a country or a rule.
   nationalities: Map<Text, Text> = Map(),
   pub readonly rules: Rules = Map(),
 }
@@ -31,24 +37,52 @@ pub fn Atlas.read(countries: Str, rules: Str) -> Atlas {
   var atlas = Atlas {}
   for row in countries_file.rows(countries) { atlas.add_country(row) }
   for row in rules_file.rows(rules) { atlas.add_rule(row) }
-  atlas.listed = Set.of(atlas.places.keys())
   atlas
 }
 
-pub fn Atlas.find_listed(self, name: Str) -> Place? {
-  key = key_of(name)
-  if @listed.has(key) { @places[key] } else { none }
+// Reads the country of an earlier stay. If it or its area were misspelled, or it were left out of
+// its area, its days would go uncounted.
+pub fn Atlas.earlier_place(self, row: Row) -> Place {
+  name = row.text("country")
+  place = @find_listed(name)
+    else fail row.mistake("add {name} to countries.csv, with its shared area if it's in one")
+  if @is_alone_in_area(place) {
+    fail row.mistake(
+      "{place.country} is in \"{place.area}\", which no other country and no rule names; "
+        + "check its spelling in countries.csv, or leave it blank"
+    )
+  }
+
+  place
+}
+
+// Finds a place that countries.csv or rules.csv names.
+fn Atlas.find_listed(self, name: Str) -> Place? {
+  place = (try @meanings.get(key_of(name))).place()
+  if @listings.has(place.area) { place } else { none }
 }
 
 // Whether the country is in a shared area that no other country and no rule names, which is how a
 // misspelled one looks.
-pub fn Atlas.is_alone_in_area(self, place: Place) -> Bool {
-  place.country != place.area and @mentions.get(place.area) == 1
+fn Atlas.is_alone_in_area(self, place: Place) -> Bool {
+  listing = @listings[place.area]
+  place.country != place.area
+    and not listing.has_rule
+    and listing.countries.all(country => country == place.country)
 }
 
-// A name that's new becomes a country in no shared area.
-pub fn Atlas.find_or_add(edit self, name: Str) -> Place {
-  @places.get_or_insert(key_of(name), Place { country: name, area: name })
+pub fn Atlas.find_or_add(edit self, name: Str) -> Place { @meaning_of(name).place() }
+
+// A name that's new becomes an area.
+fn Atlas.meaning_of(edit self, name: Str) -> edit Meaning {
+  @meanings.get_or_insert_by(key_of(name), () => :area(name))
+}
+
+fn Meaning.place(self) -> Place {
+  match self {
+    :area(name) => Place { country: name, area: name }
+    :member(place) => place
+  }
 }
 
 pub fn Atlas.nationality(edit self, name: Str) -> Text {
@@ -58,12 +92,11 @@ pub fn Atlas.nationality(edit self, name: Str) -> Text {
 // Reads the area that a rule or a visa is for. Stays are checked by area, so one that was for a
 // single member of an area would never be used.
 pub fn Atlas.destination(edit self, row: Row) -> Text {
-  place = @find_or_add(row.text("destination"))
-  if place.country != place.area {
-    fail row.mistake("{place.country} is in {place.area}, so the destination must be {place.area}")
+  match @meaning_of(row.text("destination")) {
+    :area(name) => name
+    :member(Place { country, area }) =>
+      fail row.mistake("{country} is in {area}, so the destination must be {area}")
   }
-
-  place.area
 }
 
 fn Atlas.add_country(edit self, row: Row) {
@@ -72,25 +105,27 @@ fn Atlas.add_country(edit self, row: Row) {
     fail row.bad_cell("area", "one name, with no semicolon")
   }
 
-  area = @find_or_add(row.cell("area") else country)
-  if @countries.add(key_of(country)) { @mentions.increment(area.area) }
-  if area.country != area.area { fail row.mistake("{area.country} is already in {area.area}") }
-
-  place = @places.get_or_insert(key_of(country), Place { country, area: area.area })
-  if place.area != area.area {
-    fail row.mistake(
-      if place.country == place.area {
-        "{place.country} is already an area of its own"
-      } else {
-        "{place.country} is already in {place.area}"
-      }
-    )
+  // A row's area can't be a country that's in another.
+  area: Text = match @meaning_of(row.cell("area") else country) {
+    :area(name) => name
+    :member(other) => fail row.mistake(already_in(other))
   }
+
+  // Nor can its country have been put anywhere else, by a row above.
+  meaning = @meanings.get_or_insert(key_of(country), :member(Place { country, area }))
+  match meaning {
+    :area(name) => if name != area { fail row.mistake("{name} is already an area of its own") }
+    :member(place) => if place.area != area { fail row.mistake(already_in(place)) }
+  }
+
+  _ = @listings.get_or_insert(area, Listing {}).countries.add(meaning.place().country)
 }
+
+fn already_in(place: Place) -> Text { "{place.country} is already in {place.area}" }
 
 fn Atlas.add_rule(edit self, row: Row) {
   area = @destination(row)
-  @mentions.increment(area)
+  @listings.get_or_insert(area, Listing {}).has_rule = true
   rule = read_rule(row)
   for name in row.list("nationality") {
     scope = Scope { nationality: @nationality(name), area }

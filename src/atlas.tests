@@ -43,6 +43,12 @@ test "an area is taken as meant once a second country or a rule names it" {
   expect places.map(place => atlas.is_alone_in_area(place)) == [false, false, false, false, true]
 }
 
+test "a row for the area itself is a second one that names it" {
+  own_row = each("Andes,", "andes,ANDES")
+  atlas = Atlas.read(countries + "Peru,Andes\n{own_row}", header)
+  expect not atlas.is_alone_in_area(Place { country: "Peru", area: "Andes" })
+}
+
 test "a rule that would be ignored is refused" {
   expect mistake_in("", "UK,France,no,")
     == "rules.csv:2: France is in Schengen, so the destination must be Schengen"

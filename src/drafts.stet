@@ -47,28 +47,12 @@ pub fn add_earlier(
 
   var visited = Set<Place>()
   for row in rows {
-    place = earlier_place(row, places)
+    place = places.earlier_place(row)
     add_row(edit drafts, row, place, people, is_planned: false)
     _ = visited.add(place)
   }
 
   visited.keys()
-}
-
-// If the country or its area were misspelled, or it were left out of its area, its days would go
-// uncounted.
-fn earlier_place(row: Row, places: Atlas) -> Place {
-  name = row.text("country")
-  place = places.find_listed(name)
-    else fail row.mistake("add {name} to countries.csv, with its shared area if it's in one")
-  if places.is_alone_in_area(place) {
-    fail row.mistake(
-      "{place.country} is in \"{place.area}\", which no other country and no rule names; "
-        + "check its spelling in countries.csv, or leave it blank"
-    )
-  }
-
-  place
 }
 
 // A country that nothing lists has no rule, so here it's left to be marked unknown.
