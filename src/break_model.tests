@@ -14,7 +14,7 @@ data Option {
   size: Int,
   leave: (Leg, Int)?,
   join: (Leg, Int)?,
-  left: List<Leg>,  // These are just the planned ones.
+  remaining: List<Leg>,  // These are just the planned ones.
   missed: List<Gig>,
 }
 
@@ -51,12 +51,19 @@ fn all_options(person: Person, gigs: [Gig]) -> List<Option> {
   for size in 1..days.size {
     for first in 0..=days.size - size {
       (before, after) = (days[..first], days[first + size..])
-      left = legs_of(person, before) + legs_of(person, after)
+      remaining = legs_of(person, before) + legs_of(person, after)
       missed = gigs.filter(gig => {
-        not left.any(leg => leg.country == gig.country and leg.arrive <= gig.day <= leg.depart)
+        not remaining.any(leg => leg.country == gig.country and leg.arrive <= gig.day <= leg.depart)
       })
 
-      options.push(Option { first, size, leave: before.last(), join: after.first(), left, missed })
+      options.push(Option {
+        first,
+        size,
+        leave: before.last(),
+        join: after.first(),
+        remaining,
+        missed,
+      })
     }
   }
 
@@ -67,7 +74,7 @@ fn Option.is_in_middle(self) -> Bool { @leave is not none and @join is not none 
 
 fn Option.works(self, world: World, person: Person) -> Bool {
   var changed = Person { ..person, legs: person.legs.filter(leg => leg.is_earlier) }
-  for leg in @left {
+  for leg in @remaining {
     if not has_room_for(changed, leg) { return false }
     changed.legs.push(leg)
   }
@@ -88,7 +95,7 @@ fn write_back(world: World, player: Int, option: Option) -> List<Text> {
   name = world.people[player].name
   var texts = texts_of(world)
   texts["itinerary.csv"] = "players,country,arrive,depart,date_line,passports\n"
-  for leg in option.left {
+  for leg in option.remaining {
     named = if leg.is_named { "P{player}{leg.passport}" } else { "" }
     texts["itinerary.csv"] += "{name},C{leg.country},{date(leg.arrive)},{date(leg.depart)},"
       + "{if leg.is_marked { "yes" } else { "no" }},{named}\n"
@@ -196,7 +203,7 @@ test "the breaks agree with the model when trips compete for visas" {
 // Whether the player joins a leg so late that it's on another passport.
 fn Option.joins_on_renewal(self) -> Bool {
   (planned, _) = @join else return false
-  @left.any(leg => leg.row == planned.row and leg.passport != planned.passport)
+  @remaining.any(leg => leg.row == planned.row and leg.passport != planned.passport)
 }
 
 test "the breaks agree with the model when passports are renewed" {

@@ -19,8 +19,8 @@ data Run { first: Size, last: Size } where first <= last
 pub data Break {
   leave: PlannedDay?,
   join: PlannedDay?,
-  left: Journey,
-  spent: Spending,  // This is for `left`.
+  remaining: Journey,
+  spent: Spending,  // This is for `remaining`.
   missed: List<Concert>,
 }
 
@@ -32,11 +32,12 @@ pub fn advise(player: Player, rules: Rules) -> Advice {
 
   // The break that's suggested works, and the player isn't counted on for a concert that it misses.
   claim if result is :best(found) {
-    is_cleared_on(found.left, rules, found.spent)
-      and found.missed == player.concerts.filter(concert => is_missed(concert, found.left.stays))
+    is_cleared_on(found.remaining, rules, found.spent)
+      and found.missed
+        == player.concerts.filter(concert => is_missed(concert, found.remaining.stays))
       and any from: PlannedDay {
         any to: PlannedDay {
-          is_break(stays, from, to) and is_left(found.left, player.journey, from, to)
+          is_break(stays, from, to) and is_remainder(found.remaining, player.journey, from, to)
         }
       }
   }
@@ -47,7 +48,7 @@ pub fn advise(player: Player, rules: Rules) -> Advice {
       if is_break(stays, from, to) and works(player.journey, rules, from, to) {
         match result {
           :best(found) =>
-            found.missed.size <= count_missed(player.concerts, stays_left(stays, from, to))
+            found.missed.size <= count_missed(player.concerts, remaining_stays(stays, from, to))
           :no_break => false
           :too_long => true
         }
@@ -62,21 +63,21 @@ pub fn advise(player: Player, rules: Rules) -> Advice {
   best = best_run(route, rules, days, chances)
   proof best_of_all(player, rules, days, chances, best)
   run = best else return :no_break
-  left = journey_left(route, days, run) else panic("the best break works")
+  remaining = remaining_journey(route, days, run) else panic("the best break works")
   :best(Break {
     leave: days[..run.first].last(),
     join: days[run.last + 1..].first(),
-    spent: left.clearance(rules) else panic("the best break works"),
-    missed: missed_concerts(player.concerts, left.stays),
-    left,
+    spent: remaining.clearance(rules) else panic("the best break works"),
+    missed: missed_concerts(player.concerts, remaining.stays),
+    remaining,
   })
 }
 
-fn missed_concerts(concerts: [Concert], left: [Stay]) -> List<Concert> {
-  claim result == concerts.filter(concert => is_missed(concert, left))
-  claim result.size == count_missed(concerts, left)
+fn missed_concerts(concerts: [Concert], remaining: [Stay]) -> List<Concert> {
+  claim result == concerts.filter(concert => is_missed(concert, remaining))
+  claim result.size == count_missed(concerts, remaining)
 
-  concerts.filter(concert => not left.any(stay => concert.is_during(stay)))
+  concerts.filter(concert => not remaining.any(stay => concert.is_during(stay)))
 }
 
 fn count_planned_days(stays: [Stay]) -> Int {
@@ -139,11 +140,11 @@ fn best_run(route: Journey, rules: Rules, days: [PlannedDay], chances: [Run]) ->
 
       its_rank = rank(run, days.size, chances)
       if best is some((to_beat, _)) and to_beat <= its_rank { continue }
-      left = journey_left(route, days, run) else continue
-      if left.clearance(rules) is not none {
+      remaining = remaining_journey(route, days, run) else continue
+      if remaining.clearance(rules) is not none {
         best = (its_rank, run)
       } else if is_clean {
-        proof leaving_later_fails(route, rules, days, run, left)
+        proof leaving_later_fails(route, rules, days, run, remaining)
         is_too_late = true
       }
     }
@@ -170,11 +171,13 @@ fn rank(run: Run, day_count: Int, chances: [Run]) -> Rank {
 }
 
 // Returns none if what's left wouldn't be accepted in the same order of travel.
-fn journey_left(route: Journey, days: [PlannedDay], run: Run) -> Journey? {
+fn remaining_journey(route: Journey, days: [PlannedDay], run: Run) -> Journey? {
   proved require lists_days(days, route.stays), run.last < days.size
   claim match result {
-    some(left) => is_left(left, route, days[run.first], days[run.last])
-    none => every left: Journey { not is_left(left, route, days[run.first], days[run.last]) }
+    some(remaining) => is_remainder(remaining, route, days[run.first], days[run.last])
+    none => every remaining: Journey {
+      not is_remainder(remaining, route, days[run.first], days[run.last])
+    }
   }
 
   stays = stays_before(route.stays, days[run.first]) + stays_after(route.stays, days[run.last])
@@ -253,27 +256,27 @@ spec fn kept_after(stays: [Stay], to: PlannedDay) -> [Stay] {
   [Stay { ..stay, days: rest, passport: stay.passport_from(rest.first) }] + stays[to.stay + 1..]
 }
 
-spec fn stays_left(stays: [Stay], from: PlannedDay, to: PlannedDay) -> [Stay] {
+spec fn remaining_stays(stays: [Stay], from: PlannedDay, to: PlannedDay) -> [Stay] {
   kept_before(stays, from) + kept_after(stays, to)
 }
 
 // Only stays that are accepted in their order can be a Journey's.
-spec fn is_left(left: Journey, route: Journey, from: PlannedDay, to: PlannedDay) -> Bool {
-  left.stays == stays_left(route.stays, from, to) and left.visas == route.visas
+spec fn is_remainder(remaining: Journey, route: Journey, from: PlannedDay, to: PlannedDay) -> Bool {
+  remaining.stays == remaining_stays(route.stays, from, to) and remaining.visas == route.visas
 }
 
 spec fn works(route: Journey, rules: Rules, from: PlannedDay, to: PlannedDay) -> Bool {
   opaque
 
-  any left: Journey {
-    is_left(left, route, from, to) and can_be_cleared(left, rules)
+  any remaining: Journey {
+    is_remainder(remaining, route, from, to) and can_be_cleared(remaining, rules)
   }
 }
 
-spec fn is_missed(concert: Concert, left: [Stay]) -> Bool {
-  every stay in left { not is_played_in(concert, stay) }
+spec fn is_missed(concert: Concert, remaining: [Stay]) -> Bool {
+  every stay in remaining { not is_played_in(concert, stay) }
 }
 
-spec fn count_missed(concerts: [Concert], left: [Stay]) -> Int {
-  concerts.filter(concert => is_missed(concert, left)).size
+spec fn count_missed(concerts: [Concert], remaining: [Stay]) -> Int {
+  concerts.filter(concert => is_missed(concert, remaining)).size
 }

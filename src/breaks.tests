@@ -29,7 +29,7 @@ fn after_break(
   concerts: List<(Text, Day)> = [],
 ) -> (List<Stay>, List<Day>) {
   :best(found) = advice_for(route, rule, concerts) else panic("a break works")
-  (found.left.stays, found.missed.map(concert => concert.day))
+  (found.remaining.stays, found.missed.map(concert => concert.day))
 }
 
 test "the fewest concerts come first, even if that splits a stay" {

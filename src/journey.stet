@@ -72,9 +72,9 @@ spec fn is_allowed(journey: Journey, rules: Rules, spent: [Size?], at: Size, day
   passport = journey.stays[entry].passport
   area = journey.stays[entry].area
   entered = journey.stays[entry].days.first
-  left = journey.stays[visit_end(journey.stays, at)].days.last
+  exit_day = journey.stays[visit_end(journey.stays, at)].days.last
   rule = rules.get(Scope { nationality: passport.nationality, area }) else return false
-  passports.is_good_for(passport, entered, left, rule.passport)
+  passports.is_good_for(passport, entered, exit_day, rule.passport)
     and (not rule.needs_visa or is_covered(journey.stays, journey.visas, spent, entry, day))
     and (if rule.days_per_visit is some(most) { day - entered + 1 <= most })
     and every limit in rule.limits { is_within(limit, journey.spans_in(area), day) }
@@ -110,12 +110,12 @@ pub spec fn is_true_cause(
   passport = journey.stays[entry].passport
   area = journey.stays[entry].area
   entered = journey.stays[entry].days.first
-  left = journey.stays[visit_end(journey.stays, problem.stay)].days.last
+  exit_day = journey.stays[visit_end(journey.stays, problem.stay)].days.last
   scope = Scope { nationality: passport.nationality, area }
   rule = rules.get(scope) else return problem.cause == :no_rule(scope)
   match problem.cause {
     :no_rule(_) => false
-    :passport(fault) => passports.has_fault(passport, entered, left, rule.passport, fault)
+    :passport(fault) => passports.has_fault(passport, entered, exit_day, rule.passport, fault)
     :visa(fault) => rule.needs_visa
       and visas.has_fault(journey.stays, journey.visas, spent, entry, problem.day, fault)
     :long_visit(most) => rule.days_per_visit == most and problem.day - entered + 1 > most
@@ -240,7 +240,7 @@ fn earlier_of(take found: Problem?, take other: Problem) -> Problem {
 }
 
 fn first_broken_limit(rule: Rule, spans: [Span], stay: Span) -> (Day, Limit)? {
-  claim is_first_break(rule.limits, spans, stay, result)
+  claim is_first_broken_limit(rule.limits, spans, stay, result)
 
   var first: (Day, Limit)? = none
   for limit in rule.limits {
@@ -252,7 +252,12 @@ fn first_broken_limit(rule: Rule, spans: [Span], stay: Span) -> (Day, Limit)? {
   first
 }
 
-spec fn is_first_break(limits: [Limit], spans: [Span], stay: Span, found: (Day, Limit)?) -> Bool {
+spec fn is_first_broken_limit(
+  limits: [Limit],
+  spans: [Span],
+  stay: Span,
+  found: (Day, Limit)?,
+) -> Bool {
   match found {
     none => every limit in limits {
       every day in stay.first..=stay.last { is_within(limit, spans, day) }

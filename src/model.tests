@@ -154,13 +154,13 @@ fn failed_check(
   has_visa: Bool,
 ) -> Check? {
   entry = person.legs[visit.0]
-  left = person.legs[visit.1].depart
+  exit_day = person.legs[visit.1].depart
   law = law_for(world, person, entry) else return :no_rule
   Paper { issued, expires, .. } = person.papers[entry.passport]
   if entry.arrive < issued { return :not_issued }
-  if expires < left { return :expires }
+  if expires < exit_day { return :expires }
   if expires < months_on(entry.arrive, law.after_entry else 0) { return :short_after_entry }
-  if expires < months_on(left, law.after_exit else 0) { return :short_after_exit }
+  if expires < months_on(exit_day, law.after_exit else 0) { return :short_after_exit }
   if law.max_years is some(years) and months_on(issued, years * 12) <= entry.arrive {
     return :too_old
   }

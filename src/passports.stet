@@ -78,11 +78,11 @@ pub fn months_after(day: Day, months: Months) -> Day? {
   (try date_of(day).plus_months(months)).day_number()
 }
 
-pub spec fn is_good_for(passport: Passport, entered: Day, left: Day, demands: Demands) -> Bool {
+pub spec fn is_good_for(passport: Passport, entered: Day, exit_day: Day, demands: Demands) -> Bool {
   passport.valid.first <= entered
-    and left <= passport.valid.last
+    and exit_day <= passport.valid.last
     and have_months_passed(entered, demands.months_after_entry, passport.valid.last)
-    and have_months_passed(left, demands.months_after_exit, passport.valid.last)
+    and have_months_passed(exit_day, demands.months_after_exit, passport.valid.last)
     and if demands.max_years is some(years) {
       not have_months_passed(passport.valid.first, years * 12, entered)
     }
@@ -91,17 +91,17 @@ pub spec fn is_good_for(passport: Passport, entered: Day, left: Day, demands: De
 pub spec fn has_fault(
   passport: Passport,
   entered: Day,
-  left: Day,
+  exit_day: Day,
   demands: Demands,
   fault: Fault,
 ) -> Bool {
   match fault {
     :not_issued => entered < passport.valid.first
-    :expires => passport.valid.last < left
+    :expires => passport.valid.last < exit_day
     :short_after_entry(months) => months == demands.months_after_entry
       and not have_months_passed(entered, months, passport.valid.last)
     :short_after_exit(months) => months == demands.months_after_exit
-      and not have_months_passed(left, months, passport.valid.last)
+      and not have_months_passed(exit_day, months, passport.valid.last)
     :too_old(years) =>
       demands.max_years == years and have_months_passed(passport.valid.first, years * 12, entered)
   }

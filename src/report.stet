@@ -99,7 +99,7 @@ fn advice_lines(route: Journey, advice: Advice) -> List<Text> {
       var lines = List<Text>()
       if found.leave is some(last) { lines.push("Leave {day_name(route, last)}") }
       if found.join is some(first) { lines.push("Join in {day_name(route, first)}") }
-      for use in visa_uses(found.left, found.spent) { lines.push("Use {use}") }
+      for use in visa_uses(found.remaining, found.spent) { lines.push("Use {use}") }
       for concert in found.missed { lines.push("Miss {concert_name(concert)}") }
       section("Best break", lines)
     }
@@ -122,7 +122,7 @@ fn trip_cells(found: Contribution, has_shares: Bool) -> List<Text> {
   match found.share {
     :days(count) => cells.push("adds {count.with_noun("day", "days")}")
     :entry => cells.push("takes an entry")
-    :entry_of(visa) => cells.push("takes an entry of {visa}")
+    :other_entry(visa) => cells.push("takes an entry of {visa}")
     :part_of_visit => if has_shares { cells.push("") }
   }
 

@@ -11,7 +11,8 @@ import ./tour { Stop }
 pub data Contribution { stay: Stay, share: Share }
 
 // `days` counts a date that two stays share for the first of them, so the shares add up.
-pub type Share = days(Int) | entry | entry_of(visa: Text) | part_of_visit
+// `entry` is on the visa that has the problem, and `other_entry` is on another.
+pub type Share = days(Int) | entry | other_entry(visa: Text) | part_of_visit
 
 spec fn stays_of(found: [Contribution]) -> [Stay] { found.map(each_one => each_one.stay) }
 
@@ -210,7 +211,7 @@ fn entries_at(
 
   positions.map(at => {
     held = spent[at] else panic("an entry that contributes has spent a visa")
-    share: Share = if spent[entry] == held { :entry } else { :entry_of(route.visas[held].name) }
+    share: Share = if spent[entry] == held { :entry } else { :other_entry(route.visas[held].name) }
     Contribution { stay: route.stays[at], share }
   })
 }

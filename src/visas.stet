@@ -76,14 +76,14 @@ pub spec fn is_spent_well(stays: [Stay], visas: [Visa], rules: Rules, spent: [Si
   }
 }
 
-// If any visa would let the player in, the chosen one does, and is no worse. `left` is the visit's
-// last day.
-spec fn is_best(visas: [Visa], spent: [Size?], entry: Stay, left: Int, chosen: Size?) -> Bool {
+// If any visa would let the player in, the chosen one does, and is no worse. `exit_day` is the
+// visit's last day.
+spec fn is_best(visas: [Visa], spent: [Size?], entry: Stay, exit_day: Int, chosen: Size?) -> Bool {
   every other in 0..visas.size {
     if lets_in(visas, spent, entry, other) {
       chosen is some(held)
         and lets_in(visas, spent, entry, held)
-        and is_no_worse(visas[held], visas[other], left)
+        and is_no_worse(visas[held], visas[other], exit_day)
     }
   }
 }
@@ -113,9 +113,9 @@ spec fn lets_in(visas: [Visa], spent: [Size?], entry: Stay, held: Size) -> Bool 
 
 // The chosen visa covers as much of the visit. If both cover it all, it has no limit on entries,
 // or else both have one and it expires no later.
-spec fn is_no_worse(chosen: Visa, other: Visa, left: Int) -> Bool {
-  chosen.valid.last >= min(other.valid.last, left)
-    and if other.valid.last >= left and chosen.entries is not none {
+spec fn is_no_worse(chosen: Visa, other: Visa, exit_day: Int) -> Bool {
+  chosen.valid.last >= min(other.valid.last, exit_day)
+    and if other.valid.last >= exit_day and chosen.entries is not none {
       other.entries is not none and chosen.valid.last <= other.valid.last
     }
 }

@@ -105,8 +105,8 @@ proof fn best_of_all(player: Player, rules: Rules, days: [PlannedDay], chances: 
     every to: PlannedDay {
       if is_break(stays, from, to) and works(player.journey, rules, from, to) {
         best is some(run)
-          and count_missed(player.concerts, stays_left(stays, days[run.first], days[run.last]))
-            <= count_missed(player.concerts, stays_left(stays, from, to))
+          and count_missed(player.concerts, remaining_stays(stays, days[run.first], days[run.last]))
+            <= count_missed(player.concerts, remaining_stays(stays, from, to))
       }
     }
   } by {
@@ -127,8 +127,8 @@ proof fn best_of_all(player: Player, rules: Rules, days: [PlannedDay], chances: 
 proof fn run_misses(stays: [Stay], days: [PlannedDay], run: Run, concert: Concert, chance: Run) {
   require lists_days(days, stays), run.last < days.size, has_chances(concert, chance, stays, days)
 
-  spec left = stays_left(stays, days[run.first], days[run.last])
-  claim is_missed(concert, left) == (run.first <= chance.first and chance.last <= run.last)
+  spec remaining = remaining_stays(stays, days[run.first], days[run.last])
+  claim is_missed(concert, remaining) == (run.first <= chance.first and chance.last <= run.last)
 
   from = days[run.first]
   to = days[run.last]
@@ -153,7 +153,7 @@ proof fn counts_misses(
   require lists_days(days, stays), run.last < days.size
   require have_chances(concerts, chances, stays, days)
   claim misses(run, chances)
-    == count_missed(concerts, stays_left(stays, days[run.first], days[run.last]))
+    == count_missed(concerts, remaining_stays(stays, days[run.first], days[run.last]))
 
   if concerts.size > 0 {
     last = concerts.size - 1
@@ -168,7 +168,7 @@ proof fn joins_at_border(stays: [Stay], days: [PlannedDay], run: Run) {
   require run.last < days.size, is_apart(days, run)
 
   spec before = kept_before(stays, days[run.first])
-  claim is_entry(stays_left(stays, days[run.first], days[run.last]), before.size)
+  claim is_entry(remaining_stays(stays, days[run.first], days[run.last]), before.size)
 
   after = kept_after(stays, days[run.last])
   if after.size > 0 and before.size > 0 {
@@ -210,10 +210,11 @@ proof fn leaving_later_fails(
   rules: Rules,
   days: [PlannedDay],
   run: Run,
-  left: Journey,
+  remaining: Journey,
 ) {
   require lists_days(days, route.stays), run.last < days.size, is_apart(days, run)
-  require is_left(left, route, days[run.first], days[run.last]), not can_be_cleared(left, rules)
+  require is_remainder(remaining, route, days[run.first], days[run.last]),
+    not can_be_cleared(remaining, rules)
   claim fails_from(route, rules, days, run.first, run.last)
 
   prove every later: Run {
@@ -221,7 +222,7 @@ proof fn leaving_later_fails(
       not run_works(route, rules, days, later)
     }
   } by {
-    later_run_fails(route, rules, days, run, left, later)
+    later_run_fails(route, rules, days, run, remaining, later)
   }
 }
 
@@ -230,14 +231,15 @@ proof fn later_run_fails(
   rules: Rules,
   days: [PlannedDay],
   run: Run,
-  left: Journey,
+  remaining: Journey,
   later: Run,
 ) {
   require lists_days(days, route.stays),
     later.last == run.last < days.size,
     run.first <= later.first
   require is_apart(days, run), is_apart(days, later)
-  require is_left(left, route, days[run.first], days[run.last]), not can_be_cleared(left, rules)
+  require is_remainder(remaining, route, days[run.first], days[run.last]),
+    not can_be_cleared(remaining, rules)
   claim not works(route, rules, days[later.first], days[later.last])
 
   // Both runs end at the same border, so what the first leaves is the later's, but leaving sooner.
@@ -245,8 +247,10 @@ proof fn later_run_fails(
   joins_at_border(route.stays, days, later)
   join = kept_before(route.stays, days[run.first]).size
   prove every long: Journey {
-    if is_left(long, route, days[later.first], days[later.last]) { not can_be_cleared(long, rules) }
+    if is_remainder(long, route, days[later.first], days[later.last]) {
+      not can_be_cleared(long, rules)
+    }
   } by {
-    leaving_sooner_is_cleared(left, long, rules, join)
+    leaving_sooner_is_cleared(remaining, long, rules, join)
   }
 }
