@@ -124,7 +124,7 @@ fn best_run(route: Journey, rules: Rules, days: [PlannedDay], chances: [Run]) ->
 
   var best: (Rank, Run)? = none
   for last in reverse 0..days.size {
-    invariant if best is some((its_rank, run)) { its_rank.0 == misses(run, chances) }
+    invariant if best is some((its_rank, run)) { its_rank.missed == misses(run, chances) }
 
     // If the player is stopped after one break, then leaving later and joining on the same day
     // can't help, since it only adds days. But that holds only if joining begins a new visit.
@@ -159,15 +159,25 @@ fn may_continue_visit(days: [PlannedDay], run: Run) -> Bool {
   run.last + 1 < days.size and (run.first == 0 or days[run.first - 1].day == days[run.last + 1].day)
 }
 
-type Rank = (Int, Bool, Int, Int)
+// Lower is better, and each field settles a tie in those above it.
+data Rank {
+  missed: Int,         // The concerts that the run misses.
+  is_in_middle: Bool,  // It takes neither the first planned day nor the last.
+  length: Int,         // The planned days that it takes.
+  days_to_end: Int,    // The planned days from its first on, so that a later run is lower.
+}
 
-// Lower is better.
+Rank is Ordered
+
 fn rank(run: Run, day_count: Int, chances: [Run]) -> Rank {
-  claim result.0 == misses(run, chances)
+  claim result.missed == misses(run, chances)
 
-  missed = chances.count(chance => run.first <= chance.first and chance.last <= run.last)
-  is_in_middle = run.first > 0 and run.last < day_count - 1
-  (missed, is_in_middle, run.last - run.first, -run.first)
+  Rank {
+    missed: chances.count(chance => run.first <= chance.first and chance.last <= run.last),
+    is_in_middle: run.first > 0 and run.last < day_count - 1,
+    length: run.last - run.first + 1,
+    days_to_end: day_count - run.first,
+  }
 }
 
 // Returns none if what's left wouldn't be accepted in the same order of travel.

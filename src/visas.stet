@@ -144,14 +144,24 @@ fn best_visa(visas: [Visa], spent: [Size?], entry: Stay, visit: Span) -> Size? {
   (try ranked.min()).1
 }
 
+// How well a visa suits a visit, from best to worst. Only the first two will do.
+type Fit = unlimited | limited | expires_in_visit | used_up | not_valid
+
+// Lower is better. This is the position of a Fit, and then a way to order the visas that have it.
 type Rank = (Int, Int)
 
-// Lower is better. Of the visas that will do, the best leaves the most for later visits.
+// Of the visas that will do, the one that expires soonest leaves the most for later visits. Of the
+// others, the one that expires last is best.
 fn rank(visa: Visa, used: Int, visit: Span) -> Rank {
-  if not visa.valid.has(visit.first) { return (4, -visa.valid.last) }
-  if visa.entries is some(entries) and used >= entries { return (3, -visa.valid.last) }
-  if visa.valid.last < visit.last { return (2, -visa.valid.last) }
-  (if visa.entries is none { 0 } else { 1 }, visa.valid.last)
+  fit = fit_of(visa, used, visit)
+  (Int(fit), if fit is :unlimited | :limited { visa.valid.last } else { -visa.valid.last })
+}
+
+fn fit_of(visa: Visa, used: Int, visit: Span) -> Fit {
+  if not visa.valid.has(visit.first) { return :not_valid }
+  if visa.entries is some(entries) and used >= entries { return :used_up }
+  if visa.valid.last < visit.last { return :expires_in_visit }
+  if visa.entries is none { :unlimited } else { :limited }
 }
 
 fn times_spent(spent: [Size?], visa: Size) -> Int { spent.count(each_one => each_one == visa) }
