@@ -46,7 +46,7 @@ spec fn comes_after(concert: Concert, problem: Problem, stays: [Stay]) -> Bool {
 }
 
 pub fn Concert.is_during(self, stay: Stay) -> Bool {
-  stay.kind is :planned and stay.days.has(@day) and stay.country == @country
+  stay.days.has(@day) and stay.kind is :planned and stay.country == @country
 }
 
 pub fn Player.new(take name: Text, take journey: Journey) -> Player {
